@@ -1,0 +1,24 @@
+# Notes
+
+## Open questions about the spec
+- **What are a strip's parity checks?** If each strip had to spell its own part of the label, a
+  blank margin would get a whole page refused. So every strip feeds the same 64 checks, and the
+  page's sums are the exclusive or of its strips' sums. The search finds the cheapest flips for the
+  whole page. No strip could then make its own sums more cheaply, or the page's total would fall.
+- **What is line art?** The spec gives only the flattened page, so it's judged by shape, and in
+  doubt it's protected. That includes dark tone whose dots have run together, since it looks like
+  cross-hatching. A page that has only such tone is refused.
+- **Which file format?** The spec names none. Pages are raw PBM (`P4`), which is lossless and can be
+  read a strip at a time.
+- **How short is the label?** The page number and the revision each run from 0 to 65,535.
+
+## Rules that must always hold
+1. My line art is never touched: no protected pixel changes, and nor does anything in the file but
+   pixels.
+2. The label that I wrote is the label that I read, as long as nobody has altered the picture.
+3. The flips are the cheapest that spell the label, in each strip and over the whole page.
+4. A page is refused for lack of freedom only if no allowed flips spell the label, and a refused
+   page is left as it was.
+5. I never lose a page. Whatever fails, the file is the old page or the labeled one.
+6. A page that was never labeled, or was drawn on since, isn't given a made-up label.
+7. A full page is handled in bounded strips, so a taller page takes no more memory.
