@@ -1,0 +1,34 @@
+test "a header gives the size and where the rows start" {
+  header = read_header("P4\n17 3\nabc")
+  expect header == Header { width: 17, height: 3, rows_at: 8 }
+  expect header.row_size() == 3 and header.row_at(3) == 17
+}
+
+test "comments and any spaces may separate the parts" {
+  expect read_header("P4 # 9 9\r\n\t8#a\n2#b\nxx") == Header { width: 8, height: 2, rows_at: 19 }
+}
+
+test "rows that look like spaces or comments aren't part of the header" {
+  expect read_header("P4 8 3\n\n#\n").rows_at == 7
+}
+
+test "any size reads back" (width: Side, height: Side) {
+  text = "P4\n{width} {height}\n"
+  expect read_header(text) == Header { width, height, rows_at: text.size }
+}
+
+test "other formats are refused" {
+  expect read_header(each("", "P", "P5 1 1 255\n", "GIF89a")) fails :not_pbm
+  expect read_header("P1 1 1\n0") fails :plain_pbm
+}
+
+test "impossible sizes are refused" {
+  size = each("0 1", "1 0", "-1 1", "+1 1", "1x1", "1 1x", "2147483648 1", "1 99999999999999999999")
+  expect read_header("P4 {size}\n") fails :bad_size
+  expect read_header("P41 1\n") fails :bad_size
+}
+
+test "a header that stops anywhere asks for more" {
+  text = "P4 # note\n120 34\n"
+  expect read_header(text.bytes[..each(2..text.size)]) fails :cut_short
+}
