@@ -1,12 +1,57 @@
-// The tonelabel command.
+// The tonelabel command: its arguments, messages and exit codes.
 import cli
+import io
+import printf
+import system
+import ./label { Label }
+import ./page_file { NotAPage }
 
-// Hides a page's number and revision in its screentone.
-data Options {}
+// Hides a manga page's number and revision in its screentone. Pages are raw PBM (P4) files.
+type Command =
+  | read(files: Files)  // print each page's label
 
-Options is cli.Cli
+type Files = List<cli.File> where it.size > 0
+
+Command is cli.Cli
+
+// The exit codes. A page is turned down if it's a sound file that has no label, or can't take one.
+const done: u8 = 0
+const turned_down: u8 = 1
+const failed: u8 = 2
+
+fn read_label(path: Path) -> u8 {
+  label = Label.from_sums(page_file.open(path).sums()) else return io.report(
+    turned_down,
+    "tonelabel: {path}: no label, or the picture has been altered",
+  )
+
+  print_about(path, "{label}")
+  done
+}
+
+// A file's name comes from other people, so it mustn't be able to forge a line.
+fn print_about(path: Path, news: Str) {
+  Console.print("{printf.replace_control_chars("{path}")}: {news}")
+}
+
+// Returns the job's exit code, or reports why it failed.
+fn reporting(job: fn() -> u8 fails io.Error | NotAPage) -> u8 {
+  job() catch e {
+    match e {
+      io.Error(error) => io.report(failed, "tonelabel: {system.unquoted_line(error.unquoted())}")
+      NotAPage { path, problem } =>
+        io.report(failed, "tonelabel: {path}: {system.unquoted_line(problem.message)}")
+    }
+  }
+}
 
 fn main() -> u8 {
-  _ = cli.read<Options>("tonelabel") catch e { return cli.report(e) }
-  0
+  command = cli.read<Command>("tonelabel") catch e { return cli.report(e) }
+  match command {
+    :read(files) => {
+      var worst = done
+      for file in files { worst = max(worst, reporting(() => read_label(file.path()))) }
+      worst
+    }
+  }
 }

@@ -1,0 +1,29 @@
+// Pages for the tests, kept a pixel at a time.
+
+pub data Drawing { width: Size, height: Size, ink: List<Bool> }
+
+pub fn Drawing.new(width: Size, height: Size, is_ink: fn(Int, Int) -> Bool) -> Drawing {
+  Drawing { width, height, ink: List.filled_by(width * height, i => is_ink(i % width, i / width)) }
+}
+
+// There's no ink outside the page.
+pub fn Drawing.is_ink(self, x: Int, y: Int) -> Bool {
+  0 <= x < @width and 0 <= y < @height and @ink[y * @width + x]
+}
+
+pub fn Drawing.flip(edit self, x: Int, y: Int) { @ink[y * @width + x] = not @is_ink(x, y) }
+
+// Packs the rows. Their padding is all ones, to show up code that takes it for ink.
+pub fn Drawing.rows(self) -> List<u8> {
+  row_size = @width.ceil_div(8)
+  var rows = List.filled(row_size * @height, u8(0xff))
+  for y in 0..@height {
+    for x in 0..@width {
+      if not @ink[y * @width + x] { rows[y * row_size + x / 8] ^= u8(0x80) >> (x % 8) }
+    }
+  }
+
+  rows
+}
+
+pub fn Drawing.file(self) -> List<u8> { concat(["P4\n{@width} {@height}\n", @rows()]) }
