@@ -1,4 +1,6 @@
 // Pages for the tests, kept a pixel at a time.
+import random
+import ./bitmap { Bitmap }
 
 pub data Drawing { width: Size, height: Size, ink: List<Bool> }
 
@@ -27,3 +29,11 @@ pub fn Drawing.rows(self) -> List<u8> {
 }
 
 pub fn Drawing.file(self) -> List<u8> { concat(["P4\n{@width} {@height}\n", @rows()]) }
+
+pub fn Drawing.bitmap(self) -> Bitmap { Bitmap(@rows(), @width) }
+
+// Each pixel is ink with this chance.
+pub fn grain(width: Size, height: Size, percent: Int, seed: Int) -> Drawing {
+  var rng = random.new(seed)
+  Drawing { width, height, ink: List.filled_by(width * height, _ => rng.below(100) < percent) }
+}
