@@ -37,3 +37,28 @@ pub fn grain(width: Size, height: Size, percent: Int, seed: Int) -> Drawing {
   var rng = random.new(seed)
   Drawing { width, height, ink: List.filled_by(width * height, _ => rng.below(100) < percent) }
 }
+
+// Round dots, 5 pixels across, on a diagonal grid.
+pub fn is_tone(x: Int, y: Int) -> Bool {
+  [0, 7].any(shift => ((x + shift) % 14 - 3).pow(2) + ((y + shift) % 14 - 3).pow(2) <= 5)
+}
+
+// Regular tone on the left and grain on the right, with a few strokes and a blank patch on top.
+pub fn sketch(width: Size, height: Size, seed: Int) -> Drawing {
+  var rng = random.new(seed)
+  rough = grain(width, height, 12, seed)
+  (blank_x, blank_y) = (rng.below(width), rng.below(height))
+  var page = Drawing(width, height, (x, y) => {
+    is_blank = 0 <= x - blank_x < 60 and 0 <= y - blank_y < 60
+    not is_blank and if 2 * x < width { is_tone(x, y) } else { rough.is_ink(x, y) }
+  })
+
+  for _ in 0..1 + width * height / 12_000 {
+    (x, y, slope) = (rng.below(width), rng.below(height), rng.below(3))
+    for step in 0..min(10 + rng.below(30), height - y) {
+      if x + slope * step / 2 < width { page.ink[(y + step) * width + x + slope * step / 2] = true }
+    }
+  }
+
+  page
+}

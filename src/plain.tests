@@ -44,3 +44,58 @@ pub fn line_art(page: Drawing) -> Drawing {
 
   art
 }
+
+const sides: List<(Int, Int)> = [(0, -1), (1, 0), (0, 1), (-1, 0)]
+const corners: List<(Int, Int)> = [(-1, -1), (1, -1), (1, 1), (-1, 1)]
+
+fn count_alike(page: Drawing, x: Int, y: Int, steps: [(Int, Int)]) -> Int {
+  steps.count(((right, down)) => page.is_ink(x + right, y + down) == page.is_ink(x, y))
+}
+
+// Returns the column and row of each cell that has some of this ink.
+fn inked_cells(page: Drawing, has_ink: fn(Int) -> Bool) -> Set<(Int, Int)> {
+  var cells = Set<(Int, Int)>()
+  for i in 0..page.ink.size {
+    if has_ink(i) { cells.add((i % page.width / 16, i / page.width / 16)) }
+  }
+
+  cells
+}
+
+// Whether a flip leaves the shapes as they were: the ink around the pixel is all in one piece, and
+// there's paper at one of its sides.
+fn keeps_shapes(page: Drawing, x: Int, y: Int) -> Bool {
+  ring = Drawing(3, 3, (i, j) => (i, j) != (1, 1) and page.is_ink(x + i - 1, y + j - 1))
+  shapes(ring).size == 1 and sides.any(((right, down)) => not page.is_ink(x + right, y + down))
+}
+
+// Returns the price of each (x, y) that isn't protected.
+pub fn prices(page: Drawing) -> Map<(Int, Int), Int> {
+  art = line_art(page)
+  art_cells = inked_cells(page, i => art.ink[i])
+  dot_cells = inked_cells(page, i => page.ink[i] and not art.ink[i])
+  var found = Map<(Int, Int), Int>()
+  for row in 0..page.height.ceil_div(16) {
+    for column in 0..page.width.ceil_div(16) {
+      if art_cells.any(((c, r)) => (c - column).abs() <= 1 and (r - row).abs() <= 1) { continue }
+      is_among_dots = corners.all(
+        ((right, down)) => [(1, 1), (1, 2), (2, 1), (2, 2)].any(
+          ((c, r)) => dot_cells.has((column + c * right, row + r * down))
+        )
+      )
+      if not is_among_dots { continue }
+
+      pixels = List.filled_by(256, i => (16 * column + i % 16, 16 * row + i / 16))
+      roughness = pixels.count(((x, y)) => count_alike(page, x, y, sides) == 1)
+      for (x, y) in pixels {
+        alike_sides = count_alike(page, x, y, sides)
+        if alike_sides < 4 and keeps_shapes(page, x, y) {
+          found[(x, y)] =
+            (1 + 2 * alike_sides + count_alike(page, x, y, corners)) * max(16 - roughness, 1)
+        }
+      }
+    }
+  }
+
+  found
+}
