@@ -1,5 +1,7 @@
-// Slow and obvious versions of the rules in README.md, which share nothing with the real ones.
+// Slow and obvious versions of the rules in README.md. They share only the parity checks with the
+// real ones.
 import ./drawing { Drawing }
+import ./parity
 
 // Returns the pixels of the shape that has this one.
 fn shape_at(page: Drawing, x: Int, y: Int, edit seen: List<Bool>) -> List<(Int, Int)> {
@@ -98,4 +100,30 @@ pub fn prices(page: Drawing) -> Map<(Int, Int), Int> {
   }
 
   found
+}
+
+// Returns the sums that change when these pixels are flipped.
+pub fn checks_of(pixels: [(Int, Int)]) -> u64 {
+  var sums = u64(0)
+  for (x, y) in pixels { sums ^= parity.columns[parity.group_at(x, y)].checks() }
+  sums
+}
+
+// Returns the lowest price of changing these sums, by a search that has no trellis and no groups.
+// It settles the lowest check first, and keeps the cheapest way to leave each set of sums wrong.
+pub fn lowest_total(priced: Map<(Int, Int), Int>, wanted: u64) -> Int? {
+  offers = priced.map((pixel, price) => (checks_of([pixel]), price))
+  var totals = Map.of_pairs([(wanted, 0)])
+  for check in 0..64 {
+    for (checks, price) in offers.filter(offer => offer.0.trailing_zeros() == check) {
+      for wrong, total in copy totals {
+        edit best = totals.get_or_insert(wrong ^ checks, total + price)
+        best = min(best, total + price)
+      }
+    }
+
+    totals.retain((wrong, _) => wrong.trailing_zeros() > check)
+  }
+
+  totals.get(0).map(total => total)
 }

@@ -1,0 +1,52 @@
+// Gathers prices a strip at a time, in a fixed amount of memory, and then chooses the flips.
+//
+// The pixels of a group all change the same sums. Flipping two of them changes nothing, so the
+// cheapest flips use at most one from each group, and only its cheapest needs to be remembered.
+import ./parity { Group, group_count }
+import ./prices { Price }
+import ./trellis { Candidate }
+
+pub data Flip { x: Size, y: Size, price: Price }
+
+pub type Survey { cheapest: List<Flip?>, ranks: List<u32> }
+
+pub fn Survey.new() -> Survey {
+  Survey {
+    cheapest: List.filled(group_count, none),
+    ranks: List.filled(group_count, u32.max_value()),
+  }
+}
+
+// Notes a pixel that may be flipped.
+pub inline fn Survey.offer(edit self, flip: Flip) {
+  group = parity.group_at(flip.x, flip.y)
+
+  // Ties go by lot. If the first pixel won, the flips would crowd into the top of the shading.
+  lot = u32(parity.scramble((u64(flip.y) <<% 32) ^ u64(flip.x)) >> 41)
+  rank = (u32(flip.price) << 24) | lot
+  if rank < @ranks[group] {
+    @ranks[group] = rank
+    @cheapest[group] = flip
+  }
+}
+
+const groups_by_window: List<Group> = List
+  .filled_by(group_count, group => Group(group))
+  .sorted_by(group => parity.columns[group].window)
+
+// Returns the cheapest of the offered flips that change just these sums, or none if no set does.
+pub fn Survey.choose(self, wanted: u64) -> List<Flip>? {
+  var offers = List<Flip>(), candidates = List<Candidate>()
+  for group in groups_by_window {
+    flip = @cheapest[group] else continue
+    offers.push(flip)
+    candidates.push(Candidate { column: parity.columns[group], price: flip.price })
+  }
+
+  var flips = List<Flip>()
+  for i, is_chosen in try trellis.cheapest_flips(candidates, wanted) {
+    if is_chosen { flips.push(offers[i]) }
+  }
+
+  flips
+}
