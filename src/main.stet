@@ -4,20 +4,38 @@ import io
 import printf
 import system
 import ./label { Label }
+import ./labeling
 import ./page_file { NotAPage }
 
 // Hides a manga page's number and revision in its screentone. Pages are raw PBM (P4) files.
 type Command =
-  | read(files: Files)  // print each page's label
+  | write(file: cli.File, Write)  // hide a label in a page, in place
+  | read(files: Files)            // print each page's label
+
+data Write {
+  page: u16,      // the page's number
+  revision: u16,  // the page's revision
+}
 
 type Files = List<cli.File> where it.size > 0
 
 Command is cli.Cli
+Write is cli.Cli
 
 // The exit codes. A page is turned down if it's a sound file that has no label, or can't take one.
 const done: u8 = 0
 const turned_down: u8 = 1
 const failed: u8 = 2
+
+fn write_label(path: Path, options: Write) -> u8 {
+  label = Label { page: options.page, revision: options.revision }
+  flips = labeling.write(path, label)
+    else return io.report(turned_down, "tonelabel: {path}: too little shading to hold this label")
+
+  cost = flips.sum(flip => Int(flip.price))
+  print_about(path, "{label} ({flips.size.with_noun("flip", "flips")}, cost {cost})")
+  done
+}
 
 fn read_label(path: Path) -> u8 {
   label = Label.from_sums(page_file.open(path).sums()) else return io.report(
@@ -48,6 +66,7 @@ fn reporting(job: fn() -> u8 fails io.Error | NotAPage) -> u8 {
 fn main() -> u8 {
   command = cli.read<Command>("tonelabel") catch e { return cli.report(e) }
   match command {
+    :write(file, options) => reporting(() => write_label(file.path(), options))
     :read(files) => {
       var worst = done
       for file in files { worst = max(worst, reporting(() => read_label(file.path()))) }

@@ -1,7 +1,8 @@
 // These tests run the real main on a simulated machine.
-import server/scenarios { CommandResult, run_command, write_file }
-import ./drawing { Drawing }
+import server/scenarios { CommandResult, read_file_bytes, run_command, write_file }
+import ./drawing { Drawing, grain, is_tone }
 import ./parity
+import ./plain
 
 fn with_tool(scene: fn()) { scenarios.run(main, autostart: false, scene) }
 
@@ -67,6 +68,115 @@ test "a file that isn't a whole page is refused" with scenarios {
     for text in ["P4 8", "P4 8 2\nx", "P4 2147483647 2147483647\nx"] {
       write_file("a", text)
       expect run_command("read a") == failure(2, "a: the file ends before the picture does")
+    }
+  })
+}
+
+// Returns the pixels that differ between two files of this page, which have to match in all else.
+fn flipped_pixels(page: Drawing, file: [u8]) -> List<(Int, Int)> {
+  before = page.file()
+  row_size = page.width.ceil_div(8)
+  rows_at = before.size - row_size * page.height
+  expect file.size == before.size and file[..rows_at] == before[..rows_at]
+  var pixels = List<(Int, Int)>()
+  for i in 0..file.size - rows_at {
+    changed = file[rows_at + i] ^ before[rows_at + i]
+    for bit in 0..8 {
+      if (changed >> (7 - bit)) & 1 == 1 { pixels.push((i % row_size * 8 + bit, i / row_size)) }
+    }
+  }
+
+  pixels
+}
+
+fn contents(name: Str) -> List<u8> { read_file_bytes(name) else panic("{name} is missing") }
+
+test "any label reads back, and no protected pixel changes" (label: Label, seed: u32)
+    with scenarios {
+  // There's a line down the right, and the rows end in the middle of a byte.
+  rough = grain(125, 96, 12, seed)
+  page =
+    Drawing(125, 96, (x, y) => x == 120 or if y < 64 { is_tone(x, y) } else { rough.is_ink(x, y) })
+  priced = plain.prices(page)
+  with_tool(() => {
+    write_file("a", page.file())
+    written = run_command("write a --page {label.page} --revision {label.revision}")
+    pixels = flipped_pixels(page, contents("a"))
+    expect pixels.all(pixel => priced.has(pixel))
+    cost = pixels.sum(pixel => priced[pixel])
+    expect written == CommandResult { stdout: "a: {label} ({pixels.size} flips, cost {cost})\n" }
+
+    write_file("renamed", contents("a"))
+    expect run_command("read renamed") == CommandResult { stdout: "renamed: {label}\n" }
+  })
+}
+
+test "each strip's flips are the cheapest for its sums, and so are the page's" with scenarios {
+  set_time_limit(120s)
+
+  // The shading straddles the edge between two strips.
+  page = Drawing(64, 600, (x, y) => 432 <= y < 592 and is_tone(x, y))
+  label = Label { page: 7, revision: 1 }
+  priced = plain.prices(page)
+  with_tool(() => {
+    write_file("a", page.file())
+    expect run_command("write a --page 7 --revision 1").exit_code == 0
+    pixels = flipped_pixels(page, contents("a"))
+    ink = List.filled_by(page.ink.size, i => (i % 64, i / 64)).filter(((x, y)) => page.is_ink(x, y))
+    expect plain.lowest_total(priced, plain.checks_of(ink) ^ label.sums())
+      == pixels.sum(pixel => priced[pixel])
+
+    for strip in 0..2 {
+      var own_prices = copy priced
+      own_prices.retain(((_, y), _) => y / page_file.strip_height == strip)
+      own_flips = pixels.filter(pixel => own_prices.has(pixel))
+      expect not own_flips.is_empty()
+      expect plain.lowest_total(own_prices, plain.checks_of(own_flips))
+        == own_flips.sum(pixel => priced[pixel])
+    }
+  })
+}
+
+test "a new label replaces the old one, and the same one changes nothing" with scenarios {
+  with_tool(() => {
+    header = "P4 # inked by Aoi\n96 96\n"
+    write_file("a", concat([header, Drawing(96, 96, is_tone).rows(), "the end"]))
+    for revision in 1..=3 {
+      expect run_command("write a --page 5 --revision {revision}").exit_code == 0
+      expect run_command("read a") == CommandResult { stdout: "a: page 5, revision {revision}\n" }
+    }
+
+    labeled = contents("a")
+    expect labeled.starts_with(header) and labeled.ends_with("the end")
+    expect run_command("write a --page 5 --revision 3")
+      == CommandResult { stdout: "a: page 5, revision 3 (0 flips, cost 0)\n" }
+    expect contents("a") == labeled
+  })
+}
+
+test "a page with too little freedom is refused and left as it was" with scenarios {
+  with_tool(() => {
+    for page in [
+      Drawing(1, 1, (_, _) => true),
+      Drawing(96, 96, (x, y) => x % 6 == 0 or y % 6 == 0),
+      Drawing(48, 48, (x, y) => x % 16 == 8 and y % 16 == 8),
+      labeled_by_hand(Label { page: 1, revision: 1 }),
+    ] {
+      write_file("a", page.file())
+      expect run_command("write a --page 1 --revision 2")
+        == failure(1, "a: too little shading to hold this label")
+      expect contents("a") == page.file()
+    }
+  })
+}
+
+test "a label that's out of range or incomplete is refused" with scenarios {
+  file = Drawing(96, 96, is_tone).file()
+  with_tool(() => {
+    write_file("a", file)
+    for options in ["--page 65536 --revision 1", "--page 1 --revision -1", "--page 1"] {
+      expect run_command("write a {options}").exit_code == 2
+      expect contents("a") == file
     }
   })
 }

@@ -1,16 +1,20 @@
-// A page's file, which is read a strip at a time.
+// A page's file, which is read and written a strip at a time.
 import io
+import ./bitmap { Bitmap }
 import ./parity { Tally }
 import ./pbm
+import ./prices { Price, context_rows }
+import ./survey { Flip }
 
 pub const strip_height = 512
 
 pub data NotAPage { path: Path, problem: pbm.Problem }
 
-pub type PageFile { file: io.File, pub readonly header: pbm.Header }
+pub type PageFile { path: Path, file: io.File, as_opened: io.Stat, pub readonly header: pbm.Header }
 
-pub fn open(path: Path) -> PageFile {
-  file = io.open(path)
+pub fn open(path: Path) -> PageFile { from_file(path, io.open(path)) }
+
+fn from_file(path: Path, take file: io.File) -> PageFile {
   stat = file.stat()
   if stat.kind is :folder { fail file.error(:is_folder) }
   if stat.kind is not :file { fail file.error(:not_file) }
@@ -18,8 +22,21 @@ pub fn open(path: Path) -> PageFile {
     fail NotAPage { path, problem }
   }
 
-  PageFile { file, header }
+  PageFile { path, file, as_opened: stat, header }
 }
+
+// Opens a page once no other run is writing it, and keeps them waiting until it's dropped.
+pub fn open_to_write(path: Path) -> PageFile {
+  loop {
+    page = from_file(path, io.open_to_write(path, create: false))
+    page.file.lock()
+
+    // The run that had the lock may have replaced the file.
+    if page.is_current() { return page }
+  }
+}
+
+fn PageFile.is_current(self) -> Bool { io.stat(@path) == @as_opened }
 
 // A header can hold comments of any length, so this reads more of the file until it has it all.
 fn read_header(file: io.File, file_size: Int) -> pbm.Header {
@@ -39,7 +56,7 @@ fn read_header(file: io.File, file_size: Int) -> pbm.Header {
 }
 
 // Calls visit with each strip's first row and the row after its last, from the top of the page.
-fn PageFile.each_strip<E>(self, visit: fn(Size, Size) fails E) {
+pub fn PageFile.each_strip<E>(self, visit: fn(Size, Size) fails E) {
   for top in 0..@header.height by strip_height {
     visit(top, min(top + strip_height, @header.height))
   }
@@ -54,4 +71,32 @@ pub fn PageFile.sums(self) -> u64 {
   var tally = Tally.new()
   @each_strip((top, bottom) => tally.add_rows(@rows(top, bottom), @header.width, top))
   tally.sums()
+}
+
+// Calls visit with the position and the price of each pixel in a strip that may be flipped.
+pub fn PageFile.each_price(self, top: Size, bottom: Size, visit: fn(Size, Size, Price)) {
+  first = max(top - context_rows, 0)
+  ink = Bitmap(@rows(first, min(bottom + context_rows, @header.height)), @header.width)
+  prices.each_price(ink, top - first, bottom - first, (x, y, price) => visit(x, first + y, price))
+}
+
+// Replaces the file with a copy that has these flips, all or nothing. The copy is only kept if it
+// has the expected sums, and nobody else has saved the page meanwhile.
+pub fn PageFile.save_flipped(self, flips: [Flip], expected_sums: u64) {
+  io.save_with(@path, add => {
+    var tally = Tally.new()
+    @file.read_with(max_bytes: @header.rows_at, chunk => add(chunk))
+    @each_strip((top, bottom) => {
+      var rows = @rows(top, bottom)
+      for flip in flips {
+        if top <= flip.y < bottom { pbm.flip_pixel(edit rows, @header, flip.x, flip.y - top) }
+      }
+
+      tally.add_rows(rows, @header.width, top)
+      add(rows)
+    })
+
+    @file.read_with(at: @header.row_at(@header.height), chunk => add(chunk))
+    if tally.sums() != expected_sums or not @is_current() { fail @file.error(:changed) }
+  })
 }

@@ -27,6 +27,13 @@ pub fn Header.row_at(self, y: Int) -> Int {
   @rows_at + y * @row_size()
 }
 
+// Flips one pixel of some packed rows.
+pub fn flip_pixel(edit rows: [u8], header: Header, x: Size, y: Size) {
+  require x < header.width, y < header.height, (y + 1) * header.row_size() <= rows.size
+
+  rows[y * header.row_size() + x / 8] ^= u8(0x80) >> (x % 8)
+}
+
 // Reads the start of a file. If it fails with `cut_short`, more of the file may finish the header.
 pub fn read_header(bytes: [u8]) -> Header fails Problem {
   claim if succeeds { result.rows_at <= bytes.size }
