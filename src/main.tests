@@ -180,3 +180,23 @@ test "a label that's out of range or incomplete is refused" with scenarios {
     }
   })
 }
+
+// A small page keeps these tests quick, as they run each command many times.
+fn with_small_page(scene: fn()) {
+  file = grain(64, 64, 12, 1).file()
+  scenarios.run(main, autostart: false, files: [("a", file)], scene)
+}
+
+test "whatever fails, the file is the old page or the labeled one" with scenarios {
+  with_small_page(() => scenarios.check_all_or_nothing("write a --page 1 --revision 2"))
+}
+
+test "two commands at once act as if one ran after the other" with scenarios {
+  (first, second) = each(
+    ("write a --page 1 --revision 2", "write a --page 3 --revision 4"),
+    ("write a --page 1 --revision 2", "read a"),
+    ("read a", "write a --page 1 --revision 2"),
+  )
+
+  with_small_page(() => scenarios.check_concurrent(first, second))
+}

@@ -1,0 +1,49 @@
+import system { FakeDisk }
+import ./drawing { Drawing, grain, is_tone }
+
+with Fs, Disk, FileInfo, FileControl = FakeDisk.new()
+
+// Each shape is just too large for a dot, or just small enough, which only its far end can show. It
+// decides whether the cell at (16, 512), or the one above that, has dots in all four directions.
+test "a strip is priced just as it would be in the whole page" {
+  (shape_top, shape_height) = each((465, 16), (464, 17), (543, 16), (543, 17), (479, 17), (527, 17))
+  page = Drawing(48, 600, (x, y) => {
+    if x >= 32 { return 470 <= y < 560 and is_tone(x, y) }
+    if x >= 16 { return x < 30 and 498 <= y < 526 and is_tone(x, y) }
+    is_far_dot = x == 2 and y == if shape_top < 512 { 530 } else { 490 }
+    is_far_dot or (x < 14 and 0 <= y - shape_top < shape_height)
+  })
+
+  var whole = List<(Int, Int, Int)>(), by_strips = List<(Int, Int, Int)>()
+  prices.each_price(page.bitmap(), 0, page.height, (x, y, price) => whole.push((x, y, price)))
+  io.save("a", page.file())
+  file = open("a")
+  file.each_strip((top, bottom) => {
+    file.each_price(top, bottom, (x, y, price) => by_strips.push((x, y, price)))
+  })
+
+  expect by_strips == whole
+  if shape_height == 16 { expect not whole.is_empty() }
+}
+
+test "work that someone saves during a write is never overwritten" {
+  theirs = grain(40, 40, 30, 2).file()
+  io.save("a", grain(40, 40, 30, 1).file())
+  page = open("a")
+  sums = page.sums()
+  io.save("a", theirs)
+  expect page.save_flipped([], sums) fails io.Error { reason: :changed, .. }
+  expect io.read("a") == theirs
+}
+
+test "a copy whose sums are wrong isn't kept" {
+  original = grain(40, 40, 30, 1).file()
+  io.save("a", original)
+  page = open("a")
+  expect page.save_flipped([Flip { x: 3, y: 4, price: 1 }], page.sums()) fails io.Error {
+    reason: :changed,
+    ..,
+  }
+
+  expect io.read("a") == original
+}
