@@ -6,21 +6,28 @@ import system
 import ./label { Label }
 import ./labeling
 import ./page_file { NotAPage }
+import ./price_map
 
 // Hides a manga page's number and revision in its screentone. Pages are raw PBM (P4) files.
 type Command =
-  | write(file: cli.File, Write)  // hide a label in a page, in place
-  | read(files: Files)            // print each page's label
+  | write(file: cli.File, Write)    // hide a label in a page, in place
+  | read(files: Files)              // print each page's label
+  | prices(file: cli.File, Prices)  // draw what's protected, and what each flip would cost
 
 data Write {
   page: u16,      // the page's number
   revision: u16,  // the page's revision
 }
 
+data Prices {
+  out: cli.File,  // the PGM picture to make
+}
+
 type Files = List<cli.File> where it.size > 0
 
 Command is cli.Cli
 Write is cli.Cli
+Prices is cli.Cli
 
 // The exit codes. A page is turned down if it's a sound file that has no label, or can't take one.
 const done: u8 = 0
@@ -47,6 +54,14 @@ fn read_label(path: Path) -> u8 {
   done
 }
 
+fn draw_prices(path: Path, options: Prices) -> u8 {
+  out = options.out.path()
+  if io.is_same_file(out, path) { return io.report(failed, "tonelabel: --out is an input") }
+  page = page_file.open(path)
+  io.save_or_print(out, add => price_map.draw(page, add))
+  done
+}
+
 // A file's name comes from other people, so it mustn't be able to forge a line.
 fn print_about(path: Path, news: Str) {
   Console.print("{printf.replace_control_chars("{path}")}: {news}")
@@ -67,6 +82,7 @@ fn main() -> u8 {
   command = cli.read<Command>("tonelabel") catch e { return cli.report(e) }
   match command {
     :write(file, options) => reporting(() => write_label(file.path(), options))
+    :prices(file, options) => reporting(() => draw_prices(file.path(), options))
     :read(files) => {
       var worst = done
       for file in files { worst = max(worst, reporting(() => read_label(file.path()))) }

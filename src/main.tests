@@ -200,3 +200,17 @@ test "two commands at once act as if one ran after the other" with scenarios {
 
   with_small_page(() => scenarios.check_concurrent(first, second))
 }
+
+test "the picture of prices shows each price, and leaves protected pixels as they are"
+    with scenarios {
+  page = Drawing(53, 560, (x, y) => y == 3 or (y >= 480 and is_tone(x, y)))
+  var grays = page.ink.map(is_ink => if is_ink { u8(0) } else { 255 })
+  for (x, y), price in plain.prices(page) { grays[y * 53 + x] = u8(48 + price) }
+  with_tool(() => {
+    write_file("a", page.file())
+    expect run_command("prices a --out b") == CommandResult {}
+    expect contents("b") == concat(["P5\n53 560\n255\n", grays])
+    expect run_command("prices a --out a") == failure(2, "--out is an input")
+    expect contents("a") == page.file()
+  })
+}

@@ -62,7 +62,7 @@ pub fn PageFile.each_strip<E>(self, visit: fn(Size, Size) fails E) {
   }
 }
 
-fn PageFile.rows(self, top: Size, bottom: Size) -> List<u8> {
+pub fn PageFile.rows(self, top: Size, bottom: Size) -> List<u8> {
   start = @header.row_at(top)
   @file.read_exact(start, @header.row_at(bottom) - start) else fail @file.error(:changed)
 }

@@ -12,7 +12,8 @@ pub const context_rows = 2 * cell_side + dots.max_dot_side
 // A cell stops getting cheaper at this many bumps and notches.
 const max_roughness = 15
 
-pub type Price = u8 where it > 0
+// The dearest flip has seven of its eight neighbors alike, in a perfectly smooth cell.
+pub type Price = u8 where 1 <= it <= 11 * (1 + max_roughness)
 
 // Calls visit with the position and the price of each pixel that may be flipped, from row `top` to
 // just above row `bottom`. Each of those starts a cell or ends the page.
@@ -102,9 +103,8 @@ inline fn price_cell(ink: Bitmap, left: Size, top: Size, visit: fn(Size, Size, P
       square = (((rows[i] >> (bit - 1)) & 7) << 6)
         | (((rows[i + 1] >> (bit - 1)) & 7) << 3)
         | ((rows[i + 2] >> (bit - 1)) & 7)
-      if Price.of(outline_prices[square] * smoothness) is some(price) {
-        visit(left + 23 - bit, top + i, price)
-      }
+      price = outline_prices[square] * smoothness
+      if price > 0 { visit(left + 23 - bit, top + i, price) }
     }
   }
 }

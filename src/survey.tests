@@ -18,7 +18,7 @@ test "is as cheap as a plain search, and refuses only when that does" (
   var rng = random.new(seed), priced = Map<(Int, Int), Int>()
   for _ in 0..count {
     (x, y) = (rng.below(500), rng.below(500))
-    for lap in 0..1 + rng.below(2) { priced[(x + lap * group_count, y)] = rng.between(1, 255) }
+    for lap in 0..1 + rng.below(2) { priced[(x + lap * group_count, y)] = rng.between(1, 176) }
   }
 
   flips = survey_of(priced).choose(wanted)
@@ -32,7 +32,7 @@ test "is as cheap as a plain search, and refuses only when that does" (
 test "where prices are equal, the flips are spread out" {
   var survey = Survey.new()
   for y in 0..400 {
-    for x in 0..200 { survey.offer(Flip { x, y, price: 255 }) }
+    for x in 0..200 { survey.offer(Flip { x, y, price: 176 }) }
   }
 
   flips = survey.choose(0x1234_5678_9abc_def0) else panic("there's plenty of room")
