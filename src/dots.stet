@@ -11,8 +11,11 @@ fn is_dot(side: Int, area: Int) -> Bool {
   side <= max_speck_side or (side <= max_dot_side and 5 * area >= 2 * side * side)
 }
 
-// Returns the ink without its dots.
-pub simd fn line_art(ink: Bitmap) -> Bitmap {
+// A dot's position is the top left corner of its bounding box.
+pub data Dot { x: Size, y: Size, area: u16 }
+
+// Returns the ink without its dots, and calls visit with each of those.
+pub simd fn line_art(ink: Bitmap, visit: fn(Dot)) -> Bitmap {
   var art = copy ink
   for y in 0..art.height {
     // Each word has 48 pixels to look at, and 8 on either side for their neighbors.
@@ -22,7 +25,7 @@ pub simd fn line_art(ink: Bitmap) -> Bitmap {
       // A shape's first pixel has no ink to its left or above it.
       var corners = row & ~(row >> 1) & ~widen(art.word(left, y - 1)) & 0x00ff_ffff_ffff_ff00
       while corners != 0 {
-        erase_if_dot(edit art, left + 63 - corners.trailing_zeros(), y)
+        if erase_dot(edit art, left + 63 - corners.trailing_zeros(), y) is some(dot) { visit(dot) }
         corners &= corners - 1
       }
     }
@@ -31,9 +34,10 @@ pub simd fn line_art(ink: Bitmap) -> Bitmap {
   art
 }
 
-// Flood-fills the shape at this pixel, a row at a time. It gives up as soon as the shape is too
-// large, or turns out to start in a higher row, from which it has been tried already.
-inline fn erase_if_dot(edit art: Bitmap, x: Int, top: Int) {
+// Erases the shape at this pixel if it's a dot. The flood fill goes a row at a time, and gives up
+// as soon as the shape is too large, or turns out to start in a higher row, where it was tried
+// already.
+inline fn erase_dot(edit art: Bitmap, x: Int, top: Int) -> Dot? {
   left = (x & ~7) - 24
 
   // shape[1] is the top row, so that every row has one above it and one below.
@@ -47,19 +51,21 @@ inline fn erase_if_dot(edit art: Bitmap, x: Int, top: Int) {
       shape[row] |= found
       outline |= found
       height = max(height, row)
-      if height > max_dot_side or span(outline) > max_dot_side { return }
+      if height > max_dot_side or span(outline) > max_dot_side { return none }
       if widen(found) & art.word(left, top + row - 2) & ~shape[row - 1] != 0 { step = -1 }
     }
 
     row += step
-    if row == 0 { return }
+    if row == 0 { return none }
     if row <= height + 1 { seeds = widen(shape[row - 1] | shape[row + 1]) }
   }
 
+  if height == 0 { return none }  // It was erased from another of its corners.
   var area = 0
   for i in 1..=height { area += shape[i].count_ones() }
-  if not is_dot(max(height, span(outline)), area) { return }
+  if not is_dot(max(height, span(outline)), area) { return none }
   for i in 1..=height { art.erase(left, top + i - 1, shape[i]) }
+  Dot { x: left + outline.leading_zeros(), y: top, area: u16(area) }
 }
 
 // Adds each pixel's left and right neighbors.

@@ -4,7 +4,7 @@ import ./plain
 // Draws a shape with its corner at (x, 1), and says whether it's kept. It's never kept in part.
 fn is_line_art(x: Int, is_ink: fn(Int, Int) -> Bool) -> Bool {
   page = Drawing(100, 20, (at_x, at_y) => at_x >= x and at_y >= 1 and is_ink(at_x - x, at_y - 1))
-  art = line_art(page.bitmap())
+  art = line_art(page.bitmap(), _ => {})
   expect art == page.bitmap() or art == Drawing(100, 20, (_, _) => false).bitmap()
   art == page.bitmap()
 }
@@ -29,15 +29,22 @@ test "a dot that touches a line at a corner is part of the line" {
   expect is_line_art(5, (x, y) => (x < 4 and 1 <= y < 5) or (x >= 4 and y == 0))
 }
 
+fn expect_plain_answer(page: Drawing) {
+  var found = List<(Int, Int, Int)>()
+  art = line_art(page.bitmap(), dot => found.push((dot.x, dot.y, dot.area)))
+  expect art == plain.line_art(page).bitmap()
+  expect found.sorted() == plain.dots(page).sorted()
+}
+
 type Side = Int where 1 <= it <= 70
 type Percent = Int where 20 <= it <= 60  // Shapes of every size and form turn up around 40%.
 
 test "matches a plain flood fill" (width: Side, height: Side, percent: Percent, seed: u32) {
   page = grain(width, height, percent, seed)
-  expect line_art(page.bitmap()) == plain.line_art(page).bitmap()
+  expect_plain_answer(page)
 }
 
 test "matches a plain flood fill on hundreds of tangled shapes" {
   page = grain(200, 120, each(28, 33, 38), 1)
-  expect line_art(page.bitmap()) == plain.line_art(page).bitmap()
+  expect_plain_answer(page)
 }

@@ -6,7 +6,8 @@ with Fs, Disk, FileInfo, FileControl = FakeDisk.new()
 // Each shape is just too large for a dot, or just small enough, which only its far end can show. It
 // decides whether the cell at (16, 512), or the one above that, has dots in all four directions.
 test "a strip is priced just as it would be in the whole page" {
-  (shape_top, shape_height) = each((465, 16), (464, 17), (543, 16), (543, 17), (479, 17), (527, 17))
+  (shape_top, shape_height) =
+    each((465, 16), (480, 16), (464, 17), (543, 16), (543, 17), (479, 17), (527, 17))
   page = Drawing(48, 600, (x, y) => {
     if x >= 32 { return 470 <= y < 560 and is_tone(x, y) }
     if x >= 16 { return x < 30 and 498 <= y < 526 and is_tone(x, y) }

@@ -33,15 +33,32 @@ pub fn shapes(page: Drawing) -> List<List<(Int, Int)>> {
   found
 }
 
-fn extent(places: [Int]) -> Int { (places.max() else 0) - (places.min() else 0) + 1 }
+fn lowest(places: [Int]) -> Int { places.min() else panic("a shape has a pixel") }
+
+fn extent(places: [Int]) -> Int { 1 - lowest(places) - lowest(places.map(place => -place)) }
+
+fn is_dot(shape: [(Int, Int)]) -> Bool {
+  side = max(extent(shape.map(pixel => pixel.0)), extent(shape.map(pixel => pixel.1)))
+  side <= 8 or (side <= 16 and 100 * shape.size >= 40 * side * side)
+}
+
+// Returns each dot's left, top and area.
+pub fn dots(page: Drawing) -> List<(Int, Int, Int)> {
+  shapes(page)
+    .filter(shape => is_dot(shape))
+    .map(
+      shape => (
+        lowest(shape.map(pixel => pixel.0)),
+        lowest(shape.map(pixel => pixel.1)),
+        shape.size,
+      )
+    )
+}
 
 pub fn line_art(page: Drawing) -> Drawing {
   var art = copy page
-  for shape in shapes(page) {
-    side = max(extent(shape.map(pixel => pixel.0)), extent(shape.map(pixel => pixel.1)))
-    if side <= 8 or (side <= 16 and 100 * shape.size >= 40 * side * side) {
-      for (x, y) in shape { art.flip(x, y) }
-    }
+  for shape in shapes(page).filter(shape => is_dot(shape)) {
+    for (x, y) in shape { art.flip(x, y) }
   }
 
   art
@@ -54,16 +71,6 @@ fn count_alike(page: Drawing, x: Int, y: Int, steps: [(Int, Int)]) -> Int {
   steps.count(((right, down)) => page.is_ink(x + right, y + down) == page.is_ink(x, y))
 }
 
-// Returns the column and row of each cell that has some of this ink.
-fn inked_cells(page: Drawing, has_ink: fn(Int) -> Bool) -> Set<(Int, Int)> {
-  var cells = Set<(Int, Int)>()
-  for i in 0..page.ink.size {
-    if has_ink(i) { cells.add((i % page.width / 16, i / page.width / 16)) }
-  }
-
-  cells
-}
-
 // Whether a flip leaves the shapes as they were: the ink around the pixel is all in one piece, and
 // there's paper at one of its sides.
 fn keeps_shapes(page: Drawing, x: Int, y: Int) -> Bool {
@@ -71,30 +78,36 @@ fn keeps_shapes(page: Drawing, x: Int, y: Int) -> Bool {
   shapes(ring).size == 1 and sides.any(((right, down)) => not page.is_ink(x + right, y + down))
 }
 
+// The areas are scaled by their count, so that their mean is a whole number.
+fn smoothness_of(areas: [Int]) -> Int {
+  mean = areas.sum()
+  variance = areas.sum(area => (area * areas.size - mean).pow(2)) / areas.size
+  (16 * mean * mean).ceil_div(mean * mean + 8 * variance)
+}
+
 // Returns the price of each (x, y) that isn't protected.
 pub fn prices(page: Drawing) -> Map<(Int, Int), Int> {
-  art = line_art(page)
-  art_cells = inked_cells(page, i => art.ink[i])
-  dot_cells = inked_cells(page, i => page.ink[i] and not art.ink[i])
+  art_cells =
+    Set.of(shapes(line_art(page)).flat_map(shape => shape.map(((x, y)) => (x / 16, y / 16))))
+  all_dots = dots(page)
   var found = Map<(Int, Int), Int>()
   for row in 0..page.height.ceil_div(16) {
     for column in 0..page.width.ceil_div(16) {
       if art_cells.any(((c, r)) => (c - column).abs() <= 1 and (r - row).abs() <= 1) { continue }
+
+      // Here a dot's position is in cells, from this one.
+      placed = all_dots.map(((x, y, area)) => (x / 16 - column, y / 16 - row, area))
       is_among_dots = corners.all(
-        ((right, down)) => [(1, 1), (1, 2), (2, 1), (2, 2)].any(
-          ((c, r)) => dot_cells.has((column + c * right, row + r * down))
-        )
+        ((right, down)) => placed.any(((c, r, _)) => 1 <= c * right <= 2 and 1 <= r * down <= 2)
       )
       if not is_among_dots { continue }
 
-      pixels = List.filled_by(256, i => (16 * column + i % 16, 16 * row + i / 16))
-      roughness = pixels.count(((x, y)) => count_alike(page, x, y, sides) == 1)
-      for (x, y) in pixels {
+      areas = placed.filter(((c, r, _)) => c.abs() <= 1 and r.abs() <= 1).map(dot => dot.2)
+      for (x, y) in List.filled_by(256, i => (16 * column + i % 16, 16 * row + i / 16)) {
         alike_sides = count_alike(page, x, y, sides)
-        if alike_sides < 4 and keeps_shapes(page, x, y) {
-          found[(x, y)] =
-            (1 + 2 * alike_sides + count_alike(page, x, y, corners)) * max(16 - roughness, 1)
-        }
+        if alike_sides == 4 or not keeps_shapes(page, x, y) { continue }
+        smoothness = smoothness_of(areas)
+        found[(x, y)] = (1 + 2 * alike_sides + count_alike(page, x, y, corners)) * smoothness
       }
     }
   }

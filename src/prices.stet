@@ -9,101 +9,121 @@ const cell_side = 16
 // see whether their ink belongs to a dot.
 pub const context_rows = 2 * cell_side + dots.max_dot_side
 
-// A cell stops getting cheaper at this many bumps and notches.
-const max_roughness = 15
+const max_smoothness = 16
+
+type Smoothness = Int where 1 <= it <= max_smoothness
 
 // The dearest flip has seven of its eight neighbors alike, in a perfectly smooth cell.
-pub type Price = u8 where 1 <= it <= 11 * (1 + max_roughness)
+pub type Price = u8 where 1 <= it <= 11 * max_smoothness
 
 // Calls visit with the position and the price of each pixel that may be flipped, from row `top` to
 // just above row `bottom`. Each of those starts a cell or ends the page.
 pub simd fn each_price(ink: Bitmap, top: Size, bottom: Size, visit: fn(Size, Size, Price)) {
   require top % cell_side == 0, bottom % cell_side == 0 or bottom == ink.height
 
-  cells = Cells(ink, dots.line_art(ink))
+  cells = Cells(ink)
   for y in top..bottom by cell_side {
     for x in 0..ink.width by cell_side {
-      if cells.is_shading(x / cell_side, y / cell_side) { price_cell(ink, x, y, visit) }
+      smoothness = cells.smoothness(x / cell_side, y / cell_side) else continue
+      price_cell(ink, x, y, smoothness, visit)
     }
   }
 }
 
-// What each cell holds. There's a border of two empty cells all round.
-type Cells { stride: Size, contents: List<u8> }
+// What a cell or a square of cells holds. A dot belongs to the cell that has its position.
+data Contents {
+  has_line_art: Bool = false,
+  dot_count: u32 = 0,
+  areas: u32 = 0,
+  squared_areas: u32 = 0,
+}
 
-const has_dot: u8 = 1
-const has_line_art: u8 = 2
+inline fn Contents.add(edit self, other: Contents) {
+  @has_line_art |= other.has_line_art
+  @dot_count += other.dot_count
+  @areas += other.areas
+  @squared_areas += other.squared_areas
+}
 
-fn Cells.new(ink: Bitmap, art: Bitmap) -> Cells {
-  // The border on the right is wider, as a word's four cells are filled in together.
-  stride = ink.width.ceil_div(cell_side) + 6
-  var contents = List.filled(stride * (ink.height.ceil_div(cell_side) + 4), u8(0))
+// There's a border of two empty cells all round.
+type Cells { stride: Size, contents: List<Contents> }
+
+fn Cells.new(ink: Bitmap) -> Cells {
+  stride = ink.width.ceil_div(cell_side) + 4
+  count = stride * (ink.height.ceil_div(cell_side) + 4)
+  var cells = Cells { stride, contents: List.filled(count, Contents {}) }
+  art = dots.line_art(ink, dot => {
+    at = cells.index(dot.x / cell_side, dot.y / cell_side)
+    area = u32(dot.area)
+    cells.contents[at].add(Contents { dot_count: 1, areas: area, squared_areas: area * area })
+  })
+
   for top in 0..ink.height by cell_side {
-    for x in 0..ink.width by 64 {
-      var art_pixels = u64(0), dot_pixels = u64(0)
-      for y in top..min(top + cell_side, ink.height) {
-        art_pixels |= art.word(x, y)
-        dot_pixels |= ink.word(x, y) & ~art.word(x, y)
-      }
-
-      for i in 0..4 {
-        edit cell = contents[(top / cell_side + 2) * stride + x / cell_side + 2 + i]
-        if u16.wrap(dot_pixels >> (48 - 16 * i)) != 0 { cell |= has_dot }
-        if u16.wrap(art_pixels >> (48 - 16 * i)) != 0 { cell |= has_line_art }
+    for left in 0..ink.width by 64 {
+      var pixels = u64(0)
+      for y in top..min(top + cell_side, ink.height) { pixels |= art.word(left, y) }
+      for x in 0..64 by cell_side {
+        if (pixels <<% x) >> (64 - cell_side) == 0 { continue }
+        at = cells.index((left + x) / cell_side, top / cell_side)
+        cells.contents[at].has_line_art = true
       }
     }
   }
 
-  Cells { stride, contents }
+  cells
 }
 
-// A cell is shading if it's clear of line art, and there are dots in all four diagonal directions.
-// That leaves out the dots that mean something, such as a full stop, a pupil or a dotted line.
-fn Cells.is_shading(self, column: Int, row: Int) -> Bool {
-  @square(column - 1, row - 1, 3) & has_line_art == 0
-    and @square(column - 2, row - 2, 2)
-        & @square(column + 1, row - 2, 2)
-        & @square(column - 2, row + 1, 2)
-        & @square(column + 1, row + 1, 2)
-        & has_dot
-      != 0
-}
+inline fn Cells.index(self, column: Int, row: Int) -> Int { (row + 2) * @stride + column + 2 }
 
-// Returns all that a square of cells holds.
-inline fn Cells.square(self, left: Int, top: Int, side: Int) -> u8 {
-  var held = u8(0)
+inline fn Cells.square(self, left: Int, top: Int, side: Int) -> Contents {
+  var held = Contents {}
   for row in top..top + side {
-    for column in left..left + side { held |= @contents[(row + 2) * @stride + column + 2] }
+    for column in left..left + side { held.add(@contents[@index(column, row)]) }
   }
 
   held
 }
 
-inline fn price_cell(ink: Bitmap, left: Size, top: Size, visit: fn(Size, Size, Price)) {
+// Returns none unless the cell is shading, which is clear of line art and has dots in all four
+// diagonal directions. That leaves out dots that mean something, such as a pupil or an ellipsis.
+inline fn Cells.smoothness(self, column: Int, row: Int) -> Smoothness? {
+  near = @square(column - 1, row - 1, 3)
+  if near.has_line_art or near.dot_count == 0 { return none }
+  for top in [row - 2, row + 1] {
+    for left in [column - 2, column + 1] {
+      if @square(left, top, 2).dot_count == 0 { return none }
+    }
+  }
+
+  // One odd dot stands out among equal ones, and is lost among dots of all sizes. This is
+  // 16 / (1 + 8 * variance / mean²) of their areas, with both sides multiplied by the count
+  // squared.
+  mean_squared = Int(near.areas) * near.areas
+  variance = Int(near.dot_count) * near.squared_areas - mean_squared
+  (max_smoothness * mean_squared).ceil_div(mean_squared + 8 * variance)
+}
+
+inline fn price_cell(
+  ink: Bitmap,
+  left: Size,
+  top: Size,
+  smoothness: Smoothness,
+  visit: fn(Size, Size, Price),
+) {
   // The cell's pixels are the middle 16 bits of rows 1 to 16.
-  var rows = [u32(0); cell_side + 2], outlines = [u32(0); cell_side], roughness = 0
+  var rows = [u32(0); cell_side + 2]
   for i in 0..cell_side + 2 { rows[i] = u32(ink.word(left - 8, top + i - 1) >> 32) }
   for i in 0..cell_side {
     row = rows[i + 1]
-    (up, down, before, after) =
-      (row ^ rows[i], row ^ rows[i + 2], row ^ (row >> 1), row ^ (row <<% 1))
-    outlines[i] = (up | down | before | after) & 0x00ff_ff00
-
-    // A bump or a notch is a pixel that differs from exactly three of the four beside it.
-    rough = (up ^ down ^ before ^ after) & ((up & down) | (before & after)) & 0x00ff_ff00
-    roughness += rough.count_ones()
-  }
-
-  smoothness = u8(1 + max_roughness - min(roughness, max_roughness))
-  for i in 0..cell_side {
-    var outline = outlines[i]
+    edges = (row ^ rows[i]) | (row ^ rows[i + 2]) | (row ^ (row >> 1)) | (row ^ (row <<% 1))
+    var outline = edges & 0x00ff_ff00
     while outline != 0 {
       bit = outline.trailing_zeros()
       outline &= outline - 1
       square = (((rows[i] >> (bit - 1)) & 7) << 6)
-        | (((rows[i + 1] >> (bit - 1)) & 7) << 3)
+        | (((row >> (bit - 1)) & 7) << 3)
         | ((rows[i + 2] >> (bit - 1)) & 7)
-      price = outline_prices[square] * smoothness
+      price = outline_prices[square] * u8(smoothness)
       if price > 0 { visit(left + 23 - bit, top + i, price) }
     }
   }

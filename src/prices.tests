@@ -26,6 +26,12 @@ test "grain is cheaper than regular tone" {
   expect rough[rough.size / 2] < regular[0]
 }
 
+test "regular tone isn't rough just because its dots have points" {
+  diamonds = Drawing(80, 80, (x, y) => (x % 8 - 3).abs() + (y % 8 - 3).abs() <= 2)
+  rough = prices_of(grain(80, 80, 12, 1)).values().sorted()
+  expect rough[rough.size / 2] < prices_of(diamonds).values().sorted()[0]
+}
+
 test "nothing within 16 pixels of a line has a price" {
   line_x = each(63, 64, 71)
   found = prices_of(Drawing(130, 64, (x, y) => x == line_x or is_tone(x, y)))
