@@ -1,6 +1,7 @@
 // Pages for the tests, kept a pixel at a time.
 import random
 import ./bitmap { Bitmap }
+import ./prices { Strip }
 
 pub data Drawing { width: Size, height: Size, ink: List<Bool> }
 
@@ -31,6 +32,10 @@ pub fn Drawing.rows(self) -> List<u8> {
 pub fn Drawing.file(self) -> List<u8> { concat(["P4\n{@width} {@height}\n", @rows()]) }
 
 pub fn Drawing.bitmap(self) -> Bitmap { Bitmap(@rows(), @width) }
+
+pub fn Drawing.as_one_strip(self) -> Strip {
+  Strip { top: 0, bottom: @height, ink_top: 0, ink: @bitmap() }
+}
 
 // Each pixel is ink with this chance.
 pub fn grain(width: Size, height: Size, percent: Int, seed: Int) -> Drawing {

@@ -1,9 +1,14 @@
 // Writes a label, in three passes over the page's strips: for its sums, its prices and the new
 // file.
 import io
+import parallel
 import ./label { Label }
-import ./page_file
+import ./page_file { PageFile }
+import ./prices { Strip }
 import ./survey { Flip, Survey }
+
+// This many strips are in memory together, and are priced on separate cores.
+const strips_at_once = 8
 
 // Returns the flips that it made, or none if the page has too little freedom.
 pub fn write(path: Path, label: Label) -> List<Flip>? {
@@ -19,12 +24,20 @@ pub fn write(path: Path, label: Label) -> List<Flip>? {
     return []
   }
 
-  var survey = Survey.new()
-  page.each_strip((top, bottom) => {
-    page.each_price(top, bottom, (x, y, price) => survey.offer(Flip { x, y, price }))
-  })
-
-  flips = try survey.choose(wrong_sums)
+  flips = try survey_page(page).choose(wrong_sums)
   page.save_flipped(flips, label.sums())
   flips
+}
+
+fn survey_page(page: PageFile) -> Survey {
+  var whole = Survey.new(), strips = List<Strip>()
+  page.each_strip((top, bottom) => {
+    strips.push(page.strip(top, bottom))
+    if strips.size == strips_at_once or bottom == page.header.height {
+      for part in parallel.map(strips, strip => Survey.of(strip)) { whole.merge(part) }
+      strips.clear()
+    }
+  })
+
+  whole
 }

@@ -214,3 +214,14 @@ test "the picture of prices shows each price, and leaves protected pixels as the
     expect contents("a") == page.file()
   })
 }
+
+test "shading is found in any strip of a tall page" with scenarios {
+  set_time_limit(120s)
+  patch_top = each(0, 3700, 4200, 4608)
+  page = Drawing(64, 4700, (x, y) => 0 <= y - patch_top < 92 and is_tone(x, y))
+  with_tool(() => {
+    write_file("a", page.file())
+    expect run_command("write a --page 1 --revision 2").exit_code == 0
+    expect run_command("read a") == CommandResult { stdout: "a: page 1, revision 2\n" }
+  })
+}

@@ -3,7 +3,7 @@ import io
 import ./bitmap { Bitmap }
 import ./parity { Tally }
 import ./pbm
-import ./prices { Price, context_rows }
+import ./prices { Strip, context_rows }
 import ./survey { Flip }
 
 pub const strip_height = 512
@@ -73,11 +73,10 @@ pub fn PageFile.sums(self) -> u64 {
   tally.sums()
 }
 
-// Calls visit with the position and the price of each pixel in a strip that may be flipped.
-pub fn PageFile.each_price(self, top: Size, bottom: Size, visit: fn(Size, Size, Price)) {
-  first = max(top - context_rows, 0)
-  ink = Bitmap(@rows(first, min(bottom + context_rows, @header.height)), @header.width)
-  prices.each_price(ink, top - first, bottom - first, (x, y, price) => visit(x, first + y, price))
+pub fn PageFile.strip(self, top: Size, bottom: Size) -> Strip {
+  ink_top = max(top - context_rows, 0)
+  rows = @rows(ink_top, min(bottom + context_rows, @header.height))
+  Strip { top, bottom, ink_top, ink: Bitmap(rows, @header.width) }
 }
 
 // Replaces the file with a copy that has these flips, all or nothing. The copy is only kept if it

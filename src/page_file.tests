@@ -16,11 +16,11 @@ test "a strip is priced just as it would be in the whole page" {
   })
 
   var whole = List<(Int, Int, Int)>(), by_strips = List<(Int, Int, Int)>()
-  prices.each_price(page.bitmap(), 0, page.height, (x, y, price) => whole.push((x, y, price)))
+  page.as_one_strip().each_price((x, y, price) => whole.push((x, y, price)))
   io.save("a", page.file())
   file = open("a")
   file.each_strip((top, bottom) => {
-    file.each_price(top, bottom, (x, y, price) => by_strips.push((x, y, price)))
+    file.strip(top, bottom).each_price((x, y, price) => by_strips.push((x, y, price)))
   })
 
   expect by_strips == whole

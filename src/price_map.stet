@@ -16,9 +16,8 @@ pub fn draw(page: PageFile, add: fn([u8]) fails io.Error) {
       }
     }
 
-    page.each_price(top, bottom, (x, y, price) => {
-      grays[(y - top) * width + x] = darkest_gray + price
-    })
+    page.strip(top, bottom)
+      .each_price((x, y, price) => { grays[(y - top) * width + x] = darkest_gray + price })
 
     add(grays)
   })

@@ -16,16 +16,18 @@ type Smoothness = Int where 1 <= it <= max_smoothness
 // The dearest flip has seven of its eight neighbors alike, in a perfectly smooth cell.
 pub type Price = u8 where 1 <= it <= 11 * max_smoothness
 
-// Calls visit with the position and the price of each pixel that may be flipped, from row `top` to
-// just above row `bottom`. Each of those starts a cell or ends the page.
-pub simd fn each_price(ink: Bitmap, top: Size, bottom: Size, visit: fn(Size, Size, Price)) {
-  require top % cell_side == 0, bottom % cell_side == 0 or bottom == ink.height
+// The page's rows from `top` to just above `bottom`, each of which starts a cell or ends the page.
+// `ink` starts at row `ink_top`, and also has the context rows, as far as the page does.
+pub data Strip { top: Size, bottom: Size, ink_top: Size, ink: Bitmap }
+  where top % cell_side == 0 and ink_top % cell_side == 0
 
-  cells = Cells(ink)
-  for y in top..bottom by cell_side {
-    for x in 0..ink.width by cell_side {
-      smoothness = cells.smoothness(x / cell_side, y / cell_side) else continue
-      price_cell(ink, x, y, smoothness, visit)
+// Calls visit with the place on the page and the price of each pixel that may be flipped.
+pub simd fn Strip.each_price(self, visit: fn(Size, Size, Price)) {
+  cells = Cells(@ink)
+  for top in @top - @ink_top..@bottom - @ink_top by cell_side {
+    for left in 0..@ink.width by cell_side {
+      smoothness = cells.smoothness(left / cell_side, top / cell_side) else continue
+      price_cell(@ink, left, top, smoothness, (x, y, price) => visit(x, @ink_top + y, price))
     }
   }
 }

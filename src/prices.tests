@@ -3,7 +3,7 @@ import ./plain
 
 fn prices_of(page: Drawing) -> Map<(Int, Int), Int> {
   var found = Map<(Int, Int), Int>()
-  each_price(page.bitmap(), 0, page.height, (x, y, price) => { found[(x, y)] = price })
+  page.as_one_strip().each_price((x, y, price) => { found[(x, y)] = price })
   found
 }
 

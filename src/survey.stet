@@ -3,12 +3,14 @@
 // The pixels of a group all change the same sums. Flipping two of them changes nothing, so the
 // cheapest flips use at most one from each group, and only its cheapest needs to be remembered.
 import ./parity { Group, group_count }
-import ./prices { Price }
+import ./prices { Price, Strip }
 import ./trellis { Candidate }
 
 pub data Flip { x: Size, y: Size, price: Price }
 
+// The best flip of each group, and its rank, which is its price and then a number drawn by lot.
 pub type Survey { cheapest: List<Flip?>, ranks: List<u32> }
+  where cheapest.size == group_count and ranks.size == group_count
 
 pub fn Survey.new() -> Survey {
   Survey {
@@ -17,16 +19,29 @@ pub fn Survey.new() -> Survey {
   }
 }
 
+pub fn Survey.of(strip: Strip) -> Survey {
+  var survey = Survey.new()
+  strip.each_price((x, y, price) => survey.offer(Flip { x, y, price }))
+  survey
+}
+
 // Notes a pixel that may be flipped.
-pub inline fn Survey.offer(edit self, flip: Flip) {
+inline fn Survey.offer(edit self, flip: Flip) {
   group = parity.group_at(flip.x, flip.y)
+  lowest_rank = u32(flip.price) << 24
+  if lowest_rank > @ranks[group] { return }
 
   // Ties go by lot. If the first pixel won, the flips would crowd into the top of the shading.
-  lot = u32(parity.scramble((u64(flip.y) <<% 32) ^ u64(flip.x)) >> 41)
-  rank = (u32(flip.price) << 24) | lot
+  rank = lowest_rank | u32(parity.scramble((u64(flip.y) <<% 32) ^ u64(flip.x)) >> 40)
   if rank < @ranks[group] {
     @ranks[group] = rank
     @cheapest[group] = flip
+  }
+}
+
+pub fn Survey.merge(edit self, other: Survey) {
+  for cheapest in other.cheapest {
+    if cheapest is some(flip) { @offer(flip) }
   }
 }
 
