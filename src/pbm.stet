@@ -31,6 +31,12 @@ pub fn Header.row_at(self, y: Int) -> Int {
 pub fn flip_pixel(edit rows: [u8], header: Header, x: Size, y: Size) {
   require x < header.width, y < header.height, (y + 1) * header.row_size() <= rows.size
 
+  // Exactly one bit changes, and it's that pixel's.
+  claim every at in 0..rows.size {
+    rows[at] ^ (old rows)[at]
+      == if at == y * header.row_size() + x / 8 { u8(1) << (7 - x % 8) } else { 0 }
+  }
+
   rows[y * header.row_size() + x / 8] ^= u8(0x80) >> (x % 8)
 }
 
