@@ -1,8 +1,8 @@
 """Draws a sample manga page as a raw PBM file.
 
-usage: python3 draw_page.py OUT.pbm [WIDTH HEIGHT] [--line-art LINES.pbm]
+usage: python3 draw_page.py OUT.pbm [WIDTH HEIGHT]
 
-The default size is B4 at 600 dpi. With --line-art, it also saves the line art alone.
+The default size is B4 at 600 dpi.
 """
 import argparse
 import math
@@ -118,9 +118,6 @@ if __name__ == "__main__":
     parser.add_argument("out")
     parser.add_argument("width", type=int, nargs="?", default=6071)
     parser.add_argument("height", type=int, nargs="?", default=8598)
-    parser.add_argument("--line-art")
     options = parser.parse_args()
     page = draw(options.width, options.height)
     page.save(options.out, (tone | lines for tone, lines in zip(page.tone, page.lines)))
-    if options.line_art:
-        page.save(options.line_art, page.lines)
