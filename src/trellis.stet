@@ -65,8 +65,10 @@ pub fn cheapest_flips(candidates: [Candidate], wanted: u64) -> List<Bool>? {
   costs[0] = 0
   for i, candidate in candidates {
     invariant window == if i == 0 { 0 } else { candidates[i - 1].column.window }
-    invariant is_within(candidates, i, window) and are_least(costs, candidates, i, wanted, window)
     invariant decisions.size == i
+
+    // The heart of the proof: each state has its lowest cost so far, and each decision was right.
+    invariant is_within(candidates, i, window) and are_least(costs, candidates, i, wanted, window)
     invariant every j in 0..i { are_best(decisions[j], candidates, j, wanted) }
 
     slide_to(
@@ -92,8 +94,6 @@ pub fn cheapest_flips(candidates: [Candidate], wanted: u64) -> List<Bool>? {
     proof_only(candidates),
     proof_only(candidates.size),
   )
-  proof window_holds(wanted, wanted, last_window)
-  prove costs[state_of(wanted, last_window)] == least(candidates, candidates.size, wanted)
   prove every other: [Bool] {
     if is_solution(candidates, other, wanted) {
       least(candidates, candidates.size, wanted) <= cost_of(candidates, other, other.size)
@@ -117,8 +117,6 @@ fn consider(edit costs: Costs, candidate: Candidate) -> Decisions {
   before = costs
   var decisions = [false; state_count]
   for state in 0..state_count {
-    invariant is_considered(before, costs, decisions, candidate, state)
-
     flipped = before[u8(state) ^ candidate.column.pattern] + candidate.price
     decisions[state] = flipped < before[state]
     costs[state] = min(flipped, before[state])
@@ -140,8 +138,6 @@ fn slide_to(
   claim are_least(costs, candidates, count, wanted, to)
 
   for window in from..to {
-    invariant are_least(costs, candidates, count, wanted, window)
-
     slid = slide(costs, window, wanted)
     proof sliding_is_right(costs, slid, candidates, count, wanted, window)
     costs = slid

@@ -253,13 +253,6 @@ proof fn path_keeps_settled_checks(candidates: [Candidate], wanted: u64, i: Int)
   }
 }
 
-proof fn earlier_are_within(candidates: [Candidate], i: Int) {
-  require 0 <= i < candidates.size, is_in_order(candidates)
-  claim is_within(candidates, i + 1, candidates[i].column.window)
-
-  if i > 0 { earlier_are_within(candidates, i - 1) }
-}
-
 // The winning path is always in one of the trellis's states, so its decisions were recorded.
 proof fn decision_is_found(decisions: Decisions, candidates: [Candidate], wanted: u64, i: Int) {
   require is_in_order(candidates), are_best(decisions, candidates, i, wanted)
@@ -271,7 +264,6 @@ proof fn decision_is_found(decisions: Decisions, candidates: [Candidate], wanted
   window = candidates[i].column.window
   path_is_reachable(candidates, wanted, i + 1)
   path_keeps_settled_checks(candidates, wanted, i)
-  earlier_are_within(candidates, i)
   if not is_clear_above(left, window) { above_is_unreachable(candidates, i + 1, left, window) }
   window_holds(left, wanted, window)
 }
