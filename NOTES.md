@@ -22,3 +22,15 @@
 5. I never lose a page. Whatever fails, the file is the old page or the labeled one.
 6. A page that was never labeled, or was drawn on since, isn't given a made-up label.
 7. A full page is handled in bounded strips, so a taller page takes no more memory.
+
+## Other rules that a user would notice
+- Writing the label that a page already has succeeds, with no flips, and leaves the file alone.
+- A new label doesn't undo the old one's flips, so each revision adds a few more.
+- The file's comments, the padding of its rows and any bytes after the picture are kept, and aren't
+  part of the sums. If a file holds several pictures, the first is the page.
+- `write` replaces the file with a new one, so another hard link keeps the old page. A symbolic link
+  is followed. A page has to be a regular file, and not a pipe.
+- If another program saves the page during a `write`, the write fails with 2 and keeps their version.
+  A save in the instant before the file is replaced can't be noticed.
+- `read` goes on after a file that fails, and exits with the highest of the files' codes.
+- `prices` won't write over the page that it's drawing.
