@@ -1,6 +1,6 @@
 // These tests run the real main on a simulated machine.
 import server/scenarios { CommandResult, read_file_bytes, run_command, write_file }
-import ./drawing { Drawing, grain, is_tone }
+import ./drawing { Drawing, grain, is_tone, sketch }
 import ./parity
 import ./plain
 
@@ -111,30 +111,71 @@ test "any label reads back, and no protected pixel changes" (label: Label, seed:
   })
 }
 
+// Writes the label, compares its cost with a plain search over every priced pixel, both for the
+// page and for each strip, and returns the flips. It has to be refused just if that search finds
+// nothing.
+fn expect_cheapest(page: Drawing, label: Label) -> List<(Int, Int)> {
+  priced = plain.prices(page)
+  ink = List
+    .filled_by(page.ink.size, i => (i % page.width, i / page.width))
+    .filter(((x, y)) => page.is_ink(x, y))
+  lowest = plain.lowest_total(priced, plain.checks_of(ink) ^ label.sums())
+
+  write_file("a", page.file())
+  written = run_command("write a --page {label.page} --revision {label.revision}")
+  pixels = flipped_pixels(page, contents("a"))
+  expect written.exit_code == if lowest is none { 1 } else { 0 }
+  expect pixels.all(pixel => priced.has(pixel))
+  expect pixels.sum(pixel => priced[pixel]) == (lowest else 0)
+
+  for strip, own_flips in pixels.group_by(((_, y)) => y / page_file.strip_height) {
+    var own_prices = copy priced
+    own_prices.retain(((_, y), _) => y / page_file.strip_height == strip)
+    expect plain.lowest_total(own_prices, plain.checks_of(own_flips))
+      == own_flips.sum(pixel => priced[pixel])
+  }
+
+  pixels
+}
+
+fn strips_of(pixels: [(Int, Int)]) -> Set<Int> {
+  Set.of(pixels.map(((_, y)) => y / page_file.strip_height))
+}
+
 test "each strip's flips are the cheapest for its sums, and so are the page's" with scenarios {
   set_time_limit(120s)
 
   // The shading straddles the edge between two strips.
   page = Drawing(64, 600, (x, y) => 432 <= y < 592 and is_tone(x, y))
-  label = Label { page: 7, revision: 1 }
-  priced = plain.prices(page)
   with_tool(() => {
-    write_file("a", page.file())
-    expect run_command("write a --page 7 --revision 1").exit_code == 0
-    pixels = flipped_pixels(page, contents("a"))
-    ink = List.filled_by(page.ink.size, i => (i % 64, i / 64)).filter(((x, y)) => page.is_ink(x, y))
-    expect plain.lowest_total(priced, plain.checks_of(ink) ^ label.sums())
-      == pixels.sum(pixel => priced[pixel])
-
-    for strip in 0..2 {
-      var own_prices = copy priced
-      own_prices.retain(((_, y), _) => y / page_file.strip_height == strip)
-      own_flips = pixels.filter(pixel => own_prices.has(pixel))
-      expect not own_flips.is_empty()
-      expect plain.lowest_total(own_prices, plain.checks_of(own_flips))
-        == own_flips.sum(pixel => priced[pixel])
-    }
+    expect strips_of(expect_cheapest(page, Label { page: 7, revision: 1 })) == Set.of([0, 1])
   })
+}
+
+test "the flips are the cheapest when prices are mixed, in three batches of strips" with scenarios {
+  set_time_limit(120s)
+
+  // The second patch straddles the edge between two batches, and the last one ends the page. Tone
+  // gives way to grain in each of them.
+  rough = grain(48, 8280, 12, 1)
+  page = Drawing(48, 8280, (x, y) => {
+    top = [0, 4048, 8200].first_where(top => 0 <= y - top < 80) else return false
+    if y - top < 20 { is_tone(x, y) } else { rough.is_ink(x, y) }
+  })
+
+  with_tool(() => {
+    expect strips_of(expect_cheapest(page, Label { page: 7, revision: 1 })) == Set.of([0, 7, 8, 16])
+  })
+}
+
+// Some of these pages have plenty of shading, some have barely enough, and some have too little.
+test "any label's flips are the cheapest, and it's refused only if there are none" (
+  label: Label,
+  seed: u32,
+) with scenarios {
+  set_time_limit(120s)
+  page = sketch(96, 80, seed)
+  with_tool(() => { _ = expect_cheapest(page, label) })
 }
 
 test "a new label replaces the old one, and the same one changes nothing" with scenarios {
