@@ -31,13 +31,14 @@ pub fn write(path: Path, label: Label) -> List<Flip>? {
 
 fn survey_page(page: PageFile) -> Survey {
   var whole = Survey.new(), strips = List<Strip>()
-  page.each_strip((top, bottom) => {
+  for index in 0..page.strip_count() {
+    (top, bottom) = page.strip_rows(index)
     strips.push(page.strip(top, bottom))
     if strips.size == strips_at_once or bottom == page.header.height {
       for part in parallel.map(strips, strip => Survey.of(strip)) { whole.merge(part) }
       strips.clear()
     }
-  })
+  }
 
   whole
 }

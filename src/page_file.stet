@@ -3,6 +3,7 @@ import io
 import ./bitmap { Bitmap }
 import ./parity { Tally }
 import ./pbm
+import ./picture { Picture }
 import ./prices { Strip, context_rows }
 import ./survey { Flip }
 
@@ -11,6 +12,16 @@ pub const strip_height = 512
 pub data NotAPage { path: Path, problem: pbm.Problem }
 
 pub type PageFile { path: Path, file: io.File, as_opened: io.Stat, pub readonly header: pbm.Header }
+
+// Whether all that's been read from the file agrees with these contents. Another program could
+// change it at any time, so this is the condition of each claim about the page.
+pub spec fn PageFile.holds(self, contents: [u8]) -> Bool { io.holds(@file.name, contents) }
+
+// The page that's in a file with this header and these contents.
+pub spec fn PageFile.picture(self, contents: [u8]) -> Picture {
+  bytes = contents[min(@header.rows_at, contents.size)..]
+  Picture { bytes, width: @header.width, top: 0, bottom: @header.height }
+}
 
 pub fn open(path: Path) -> PageFile { from_file(path, io.open(path)) }
 
@@ -55,21 +66,64 @@ fn read_header(file: io.File, file_size: Int) -> pbm.Header {
   }
 }
 
-// Calls visit with each strip's first row and the row after its last, from the top of the page.
-pub fn PageFile.each_strip<E>(self, visit: fn(Size, Size) fails E) {
-  for top in 0..@header.height by strip_height {
-    visit(top, min(top + strip_height, @header.height))
-  }
+pub fn PageFile.strip_count(self) -> Size { @header.height.ceil_div(strip_height) }
+
+// Returns a strip's first row and the row after its last. Strip 0 is at the top of the page.
+pub fn PageFile.strip_rows(self, index: Size) -> (Size, Size) {
+  require index < @strip_count()
+
+  (index * strip_height, min((index + 1) * strip_height, @header.height))
 }
 
 pub fn PageFile.rows(self, top: Size, bottom: Size) -> List<u8> {
+  require top < bottom <= @header.height
+  claim if succeeds { result.size == (bottom - top) * @header.row_size() }
+  claim every contents: List<u8> {
+    if succeeds and @holds(contents) {
+      Picture { bytes: result, width: @header.width, top, bottom }.is_part_of(@picture(contents))
+    }
+  }
+
   start = @header.row_at(top)
-  @file.read_exact(start, @header.row_at(bottom) - start) else fail @file.error(:changed)
+  bytes = @file.read_exact(start, @header.row_at(bottom) - start) else fail @file.error(:changed)
+  spec rows = Picture { bytes, width: @header.width, top, bottom }
+  prove every contents: List<u8> {
+    if @holds(contents) { rows.is_part_of(@picture(contents)) }
+  } by {
+    picture.slice_is_part(@picture(contents), rows)
+  }
+
+  bytes
 }
 
 pub fn PageFile.sums(self) -> u64 {
+  claim never uses files except [files.read]
+  claim every contents: List<u8> {
+    if succeeds and @holds(contents) { result == parity.sums_of(@picture(contents)) }
+  }
+
   var tally = Tally.new()
-  @each_strip((top, bottom) => tally.add_rows(@rows(top, bottom), @header.width, top))
+  for index in 0..@strip_count() {
+    invariant every contents: List<u8> {
+      done = min(index * strip_height, @header.height)
+      if @holds(contents) { tally.total() == parity.sums_above(@picture(contents), done) }
+    }
+
+    (top, bottom) = @strip_rows(index)
+    rows = @rows(top, bottom)
+    spec had = tally.total()
+    tally.add_rows(rows, @header.width, top)
+    spec strip = Picture { bytes: rows, width: @header.width, top, bottom }
+    prove tally.total() == had ^ parity.sums_of(strip)
+    prove every contents: List<u8> {
+      if @holds(contents) {
+        tally.total() == parity.sums_above(@picture(contents), bottom)
+      }
+    } by {
+      parity.strips_add_up(@picture(contents), strip, bottom)
+    }
+  }
+
   tally.sums()
 }
 
@@ -85,7 +139,8 @@ pub fn PageFile.save_flipped(self, flips: [Flip], expected_sums: u64) {
   io.save_with(@path, add => {
     var tally = Tally.new()
     @file.read_with(max_bytes: @header.rows_at, chunk => add(chunk))
-    @each_strip((top, bottom) => {
+    for index in 0..@strip_count() {
+      (top, bottom) = @strip_rows(index)
       var rows = @rows(top, bottom)
       for flip in flips {
         if top <= flip.y < bottom { pbm.flip_pixel(edit rows, @header, flip.x, flip.y - top) }
@@ -93,7 +148,7 @@ pub fn PageFile.save_flipped(self, flips: [Flip], expected_sums: u64) {
 
       tally.add_rows(rows, @header.width, top)
       add(rows)
-    })
+    }
 
     @file.read_with(at: @header.row_at(@header.height), chunk => add(chunk))
     if tally.sums() != expected_sums or not @is_current() { fail @file.error(:changed) }

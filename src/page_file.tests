@@ -19,9 +19,10 @@ test "a strip is priced just as it would be in the whole page" {
   page.as_one_strip().each_price((x, y, price) => whole.push((x, y, price)))
   io.save("a", page.file())
   file = open("a")
-  file.each_strip((top, bottom) => {
+  for index in 0..file.strip_count() {
+    (top, bottom) = file.strip_rows(index)
     file.strip(top, bottom).each_price((x, y, price) => by_strips.push((x, y, price)))
-  })
+  }
 
   expect by_strips == whole
   if shape_height == 16 { expect not whole.is_empty() }

@@ -8,7 +8,8 @@ const darkest_gray: u8 = 48
 pub fn draw(page: PageFile, add: fn([u8]) fails io.Error) {
   width = page.header.width
   add("P5\n{width} {page.header.height}\n255\n")
-  page.each_strip((top, bottom) => {
+  for index in 0..page.strip_count() {
+    (top, bottom) = page.strip_rows(index)
     var grays = List.filled(width * (bottom - top), u8(0))
     for y, row in page.rows(top, bottom).chunks(page.header.row_size()) {
       for x in 0..width {
@@ -20,5 +21,5 @@ pub fn draw(page: PageFile, add: fn([u8]) fails io.Error) {
       .each_price((x, y, price) => { grays[(y - top) * width + x] = darkest_gray + price })
 
     add(grays)
-  })
+  }
 }
