@@ -266,3 +266,16 @@ test "shading is found in any strip of a tall page" with scenarios {
     expect run_command("read a") == CommandResult { stdout: "a: page 1, revision 2\n" }
   })
 }
+
+test "a long comment and a long tail are kept" with scenarios {
+  (header, tail) = ("P4 #{"0123456".repeat(20_000)}\n96 96\n", "the end".repeat(20_000))
+  rows = Drawing(96, 96, is_tone).rows()
+  with_tool(() => {
+    write_file("a", concat([header, rows, tail]))
+    expect run_command("write a --page 5 --revision 1").exit_code == 0
+    labeled = contents("a")
+    expect labeled.starts_with(header) and labeled.ends_with(tail)
+    expect labeled.size == header.size + rows.size + tail.size
+    expect run_command("read a") == CommandResult { stdout: "a: page 5, revision 1\n" }
+  })
+}
