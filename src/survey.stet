@@ -2,11 +2,23 @@
 //
 // The pixels of a group all change the same sums. Flipping two of them changes nothing, so the
 // cheapest flips use at most one from each group, and only its cheapest needs to be remembered.
+part survey_proof
+
 import ./parity { Group, group_count }
 import ./prices { Price, Strip }
 import ./trellis { Candidate }
 
 pub data Flip { x: Size, y: Size, price: Price }
+
+pub spec fn Flip.group(self) -> Group { parity.group_at(@x, @y) }
+
+// The sums that change when all these flips are made.
+pub spec fn checks_of(flips: [Flip]) -> u64 {
+  last = flips.last() else return 0
+  checks_of(flips[..flips.size - 1]) ^ parity.checks_at(last.x, last.y)
+}
+
+pub spec fn cost_of(flips: [Flip]) -> Int { flips.sum(flip => Int(flip.price)) }
 
 // The best flip of each group, and its rank, which is its price and then a number drawn by lot.
 pub type Survey { cheapest: List<Flip?>, ranks: List<u32> }
@@ -14,8 +26,20 @@ pub type Survey { cheapest: List<Flip?>, ranks: List<u32> }
   claim every group in 0..group_count {
     @ranks[group] >> 24 == if @cheapest[group] is some(flip) { flip.price } else { 255 }
   }
+  claim every group in 0..group_count {
+    if @cheapest[group] is some(flip) { flip.group() == group }
+  }
+
+pub spec fn Survey.has(self, flip: Flip) -> Bool { @cheapest[flip.group()] == flip }
+
+// Whether it has a flip that changes the same sums as this one, and costs no more.
+pub spec fn Survey.covers(self, flip: Flip) -> Bool {
+  @cheapest[flip.group()] is some(kept) and kept.price <= flip.price
+}
 
 pub fn Survey.new() -> Survey {
+  claim every flip: Flip { not result.covers(flip) }
+
   Survey {
     cheapest: List.filled(group_count, none),
     ranks: List.filled(group_count, u32.max_value()),
@@ -55,33 +79,87 @@ inline fn Survey.offer(edit self, flip: Flip) {
 }
 
 pub fn Survey.merge(edit self, other: Survey) {
-  for cheapest in other.cheapest {
+  // It makes no flip up, and loses none unless it keeps one that's as good.
+  claim every flip: Flip {
+    if @has(flip) { (old self).has(flip) or other.has(flip) }
+  }
+
+  claim every flip: Flip {
+    @covers(flip) == ((old self).covers(flip) or other.covers(flip))
+  }
+
+  for done, cheapest in other.cheapest {
+    invariant every flip: Flip {
+      if @has(flip) { (old self).has(flip) or other.has(flip) }
+    }
+
+    invariant every flip: Flip {
+      @covers(flip) == ((old self).covers(flip) or (flip.group() < done and other.covers(flip)))
+    }
+
     if cheapest is some(flip) { @offer(flip) }
   }
 }
 
-const groups_by_window: List<Group> = List
-  .filled_by(group_count, group => Group(group))
-  .sorted_by(group => parity.columns[group].window)
+// The order that the trellis needs, with no group left out.
+type SearchOrder { groups: List<Group> }
+  claim every group in 0..group_count { @groups.has(group) }
+
+fn SearchOrder.new() -> SearchOrder {
+  groups = List.filled_by(group_count, group => Group(group))
+  prove every group in 0..group_count { groups[group] == group }
+  SearchOrder { groups: groups.sorted_by(group => parity.columns[group].window) }
+}
+
+const search_order = SearchOrder.new()
 
 // Returns the cheapest of the offered flips that change just these sums, or none if no set does.
 pub fn Survey.choose(self, wanted: u64) -> List<Flip>? {
   claim if result is some(flips) {
-    every flip in flips { @cheapest.has(flip) }
+    checks_of(flips) == wanted and every flip in flips { @has(flip) }
+  }
+
+  // If any flips that it covers would do, it finds some that are at least as cheap.
+  claim every other: [Flip] {
+    if checks_of(other) == wanted and every flip in other { @covers(flip) } {
+      result is some(flips) and cost_of(flips) <= cost_of(other)
+    }
   }
 
   var offers = List<Flip>(), candidates = List<Candidate>()
-  for group in groups_by_window {
-    invariant every offer in offers { @cheapest.has(offer) }
+  for done, group in search_order.groups {
+    invariant are_candidates(candidates, offers) and every offer in offers { @has(offer) }
+    invariant every i in 0..done {
+      if @cheapest[search_order.groups[i]] is some(kept) { offers.has(kept) }
+    }
 
     flip = @cheapest[group] else continue
     offers.push(flip)
     candidates.push(Candidate { column: parity.columns[group], price: flip.price })
   }
 
+  prove every flip: Flip {
+    if @covers(flip) { stand_in(offers, flip) is not none }
+  } by {
+    prove search_order.groups.has(flip.group())
+  }
+
+  choices = trellis.cheapest_flips(candidates, wanted)
+  prove every other: [Flip] {
+    if checks_of(other) == wanted and every flip in other { @covers(flip) } {
+      choices is some(chosen) and trellis.cost_of(candidates, chosen, chosen.size) <= cost_of(other)
+    }
+  } by {
+    stand_ins_will_do(candidates, offers, other)
+    prove trellis.is_solution(candidates, stand_ins(offers, other), wanted)
+  }
+
+  chosen = try choices
   var flips = List<Flip>()
-  for i, is_chosen in try trellis.cheapest_flips(candidates, wanted) {
-    invariant every flip in flips { @cheapest.has(flip) }
+  for i, is_chosen in chosen {
+    invariant every flip in flips { @has(flip) }
+    invariant checks_of(flips) == trellis.sums_of(candidates, chosen, i)
+    invariant cost_of(flips) == trellis.cost_of(candidates, chosen, i)
 
     if is_chosen { flips.push(offers[i]) }
   }

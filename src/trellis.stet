@@ -21,7 +21,7 @@ type Costs = [Cost; state_count]
 type Decisions = [Bool; state_count]
 
 // The sums that change when these flips are made among the first `count` candidates.
-spec fn sums_of(candidates: [Candidate], flips: [Bool], count: Int) -> u64 {
+pub spec fn sums_of(candidates: [Candidate], flips: [Bool], count: Int) -> u64 {
   require 0 <= count <= candidates.size == flips.size
 
   if count == 0 { return 0 }
@@ -30,7 +30,7 @@ spec fn sums_of(candidates: [Candidate], flips: [Bool], count: Int) -> u64 {
 }
 
 // What those flips cost.
-spec fn cost_of(candidates: [Candidate], flips: [Bool], count: Int) -> Int {
+pub spec fn cost_of(candidates: [Candidate], flips: [Bool], count: Int) -> Int {
   require 0 <= count <= candidates.size == flips.size
   claim 0 <= result <= 255 * count
 
@@ -39,7 +39,7 @@ spec fn cost_of(candidates: [Candidate], flips: [Bool], count: Int) -> Int {
   if flips[count - 1] { earlier + candidates[count - 1].price } else { earlier }
 }
 
-spec fn is_solution(candidates: [Candidate], flips: [Bool], wanted: u64) -> Bool {
+pub spec fn is_solution(candidates: [Candidate], flips: [Bool], wanted: u64) -> Bool {
   flips.size == candidates.size and sums_of(candidates, flips, flips.size) == wanted
 }
 
