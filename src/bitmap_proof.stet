@@ -1,0 +1,140 @@
+// Where a bitmap keeps each pixel, and why its words and its pixels agree.
+part of bitmap
+
+spec fn byte_at(stride: Int, x: Int, y: Int) -> Int { (y + 1) * stride + (x + 64) / 8 }
+
+// The border's pixels count too.
+spec fn is_set(bytes: [u8], stride: Int, x: Int, y: Int) -> Bool {
+  opaque
+
+  0 <= x + 64 < 8 * stride
+    and bytes.get(byte_at(stride, x, y)) is some(byte)
+    and has_bit(byte, 7 - (x + 64) % 8)
+}
+
+// Whether the bytes have the picture's first `count` rows, and no other ink.
+spec fn has_rows(bytes: [u8], stride: Int, picture: Picture, count: Int) -> Bool {
+  every x: Int {
+    every y: Int {
+      is_set(bytes, stride, x, y) == (y < count and picture.is_ink(x, y))
+    }
+  }
+}
+
+proof fn rows_are_apart(stride: Int, x: Int, y: Int, row: Int) {
+  require 0 <= x + 64 < 8 * stride
+  claim if y < row { byte_at(stride, x, y) < (row + 1) * stride }
+  claim if y > row { byte_at(stride, x, y) >= (row + 2) * stride }
+}
+
+proof fn mask_keeps_pixels(byte: u8, padding: Int, bit: Int) {
+  require 0 <= padding < 8, 0 <= bit < 8
+  claim has_bit(byte & (u8(0xff) <<% padding), bit)
+    == (bit >= padding and has_bit(byte, bit)) by bits
+}
+
+proof fn copying_a_row(before: [u8], after: [u8], stride: Int, picture: Picture, row: Int) {
+  spec size = picture.row_size()
+  spec start = (row + 1) * stride + border_size
+
+  require picture.width > 0,
+    picture.top == 0,
+    0 <= row < picture.bottom,
+    stride == size + 2 * border_size
+  require 0 <= row * size,
+    (row + 1) * size <= picture.bytes.size,
+    0 <= start,
+    start + size <= before.size == after.size
+  require has_rows(before, stride, picture, row)
+  require every at in 0..after.size {
+    if at < start or at >= start + size { after[at] == before[at] }
+  }
+
+  require every i in 0..size - 1 { after[start + i] == picture.bytes[row * size + i] }
+  require after[start + size - 1]
+    == picture.bytes[row * size + size - 1] & (u8(0xff) <<% (8 * size - picture.width))
+
+  claim has_rows(after, stride, picture, row + 1)
+
+  prove every x: Int {
+    every y: Int {
+      is_set(after, stride, x, y) == (y <= row and picture.is_ink(x, y))
+    }
+  } by {
+    prove is_set(before, stride, x, y) == (y < row and picture.is_ink(x, y))
+    unfold is_set(before, stride, x, y)
+    unfold is_set(after, stride, x, y)
+    unfold picture.is_ink(x, y)
+    if 0 <= x + 64 < 8 * stride { rows_are_apart(stride, x, y, row) }
+    if y == row and 0 <= x < 8 * size {
+      prove byte_at(stride, x, y) == start + x / 8 and (x + 64) % 8 == x % 8
+      mask_keeps_pixels(picture.bytes[row * size + size - 1], 8 * size - picture.width, 7 - x % 8)
+      cases x / 8 == size - 1
+    }
+  }
+}
+
+proof fn load_has_its_bytes(bytes: [u8], at: Int, i: Int) {
+  require 0 <= at <= bytes.size - 8, 0 <= i < 8
+  claim u8.wrap(bytes.load_be64(at) >> (56 - 8 * i)) == bytes[at + i]
+
+  cases i
+}
+
+proof fn byte_has_its_bits(word: u64, i: Int, bit: Int) {
+  require 0 <= i < 8, 0 <= bit < 8
+  claim has_bit(u8.wrap(word >> (56 - 8 * i)), bit) == has_bit(word, 56 - 8 * i + bit) by bits
+}
+
+proof fn load_has_its_pixels(bytes: [u8], stride: Int, left: Int, x: Int, y: Int) {
+  require left % 8 == 0, -64 <= left <= x < left + 64, left + 128 <= 8 * stride
+  require 0 <= byte_at(stride, left, y) <= bytes.size - 8
+  claim has_pixel(bytes.load_be64(byte_at(stride, left, y)), left, x) == is_set(bytes, stride, x, y)
+
+  (at, i) = (byte_at(stride, left, y), (x - left) / 8)
+  prove byte_at(stride, x, y) == at + i and (x + 64) % 8 == (x - left) % 8
+  load_has_its_bytes(bytes, at, i)
+  byte_has_its_bits(bytes.load_be64(at), i, 7 - (x - left) % 8)
+}
+
+proof fn clearing_bits(word: u64, cleared: u64, bit: Int) {
+  require 0 <= bit < 64
+  claim has_bit(word & ~cleared, bit) == (has_bit(word, bit) and not has_bit(cleared, bit)) by bits
+}
+
+proof fn erasing(
+  before: [u8],
+  after: [u8],
+  stride: Int,
+  left: Int,
+  row: Int,
+  pixels: u64,
+  x: Int,
+  y: Int,
+) {
+  spec start = byte_at(stride, left, row)
+
+  require left % 8 == 0,
+    -64 <= left,
+    left + 128 <= 8 * stride,
+    0 <= start,
+    start + 8 <= before.size == after.size
+  require after.load_be64(start) == before.load_be64(start) & ~pixels
+  require every at in 0..after.size {
+    if at < start or at >= start + 8 { after[at] == before[at] }
+  }
+
+  claim is_set(after, stride, x, y)
+    == (is_set(before, stride, x, y) and not (y == row and has_pixel(pixels, left, x)))
+
+  if y == row and left <= x < left + 64 {
+    load_has_its_pixels(before, stride, left, x, y)
+    load_has_its_pixels(after, stride, left, x, y)
+    clearing_bits(before.load_be64(start), pixels, 63 - (x - left))
+  } else {
+    if 0 <= x + 64 < 8 * stride {
+      rows_are_apart(stride, x, y, row)
+      prove byte_at(stride, x, y) < start or byte_at(stride, x, y) >= start + 8
+    }
+  }
+}
