@@ -74,7 +74,7 @@ pub inline fn Bitmap.word(self, x: Int, y: Int) -> u64 {
 
 // Clears the pixels that are set in `pixels`, which is laid out as `word` returns them.
 pub inline fn Bitmap.erase(edit self, left: Int, row: Int, pixels: u64) {
-  require left % 8 == 0, -64 <= left <= @width, -1 <= row <= @height
+  proved require @has_word(left, row)
   claim @width == old @width and @height == old @height
   claim every x: Int {
     every y: Int {
