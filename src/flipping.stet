@@ -1,6 +1,6 @@
 // Makes the chosen flips in a strip's rows, and says what that does to a file.
 import ./pbm { Header }
-import ./survey { Flip }
+import ./prices { Flip }
 
 // Whether the flip's pixel is this bit of the file. Padding and other bytes hold no pixel.
 pub spec fn is_bit_of(flip: Flip, header: Header, at: Int, bit: Int) -> Bool {

@@ -4,8 +4,8 @@ import io
 import parallel
 import ./label { Label }
 import ./page_file { PageFile }
-import ./prices { Strip }
-import ./survey { Flip, Survey }
+import ./prices { Flip, Strip }
+import ./survey { Survey }
 
 // This many strips are in memory together, and are priced on separate cores.
 const strips_at_once = 8

@@ -5,8 +5,7 @@ import ./flipping { flip_rows, is_flipped }
 import ./parity { Tally }
 import ./pbm
 import ./picture { Picture }
-import ./prices { Strip, context_rows }
-import ./survey { Flip }
+import ./prices { Flip, Strip, context_rows }
 
 pub const strip_height = 512
 

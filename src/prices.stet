@@ -3,7 +3,7 @@
 import ./bitmap { Bitmap }
 import ./dots
 
-const cell_side = 16
+pub const cell_side = 16
 
 // A row's prices depend on this many rows above and below it: two cells, and enough beyond them to
 // see whether their ink belongs to a dot.
@@ -21,15 +21,33 @@ pub type Price = u8 where 1 <= it <= 11 * max_smoothness
 pub data Strip { top: Size, bottom: Size, ink_top: Size, ink: Bitmap }
   where top % cell_side == 0 and ink_top % cell_side == 0
 
+// A pixel that may be flipped, by its place on the page.
+pub data Flip { x: Size, y: Size, price: Price }
+
+// A cell of shading, by its top left corner in the strip's ink.
+pub data Shading { left: Size, top: Size, smoothness: Smoothness }
+
 // Calls visit with the place on the page and the price of each pixel that may be flipped.
-pub simd fn Strip.each_price(self, visit: fn(Size, Size, Price)) {
+pub fn Strip.each_price(self, visit: fn(Size, Size, Price)) {
+  for cell in @shading() {
+    ink = @ink_of(cell)
+    for i in 0..cell_side {
+      for flip in ink.flips_in_row(i) { visit(flip.x, flip.y, flip.price) }
+    }
+  }
+}
+
+pub simd fn Strip.shading(self) -> List<Shading> {
   cells = Cells(@ink)
+  var found = List<Shading>()
   for top in @top - @ink_top..@bottom - @ink_top by cell_side {
     for left in 0..@ink.width by cell_side {
       smoothness = cells.smoothness(left / cell_side, top / cell_side) else continue
-      price_cell(@ink, left, top, smoothness, (x, y, price) => visit(x, @ink_top + y, price))
+      found.push(Shading { left, top, smoothness })
     }
   }
+
+  found
 }
 
 // What a cell or a square of cells holds. A dot belongs to the cell that has its position.
@@ -105,29 +123,56 @@ inline fn Cells.smoothness(self, column: Int, row: Int) -> Smoothness? {
   (max_smoothness * mean_squared).ceil_div(mean_squared + 8 * variance)
 }
 
-inline fn price_cell(
-  ink: Bitmap,
-  left: Size,
-  top: Size,
-  smoothness: Smoothness,
-  visit: fn(Size, Size, Price),
-) {
-  // The cell's pixels are the middle 16 bits of rows 1 to 16.
+// A cell's pixels are the middle 16 bits of rows 1 to 16. Its corner is its place on the page.
+pub type CellInk { rows: [u32; cell_side + 2], left: Size, top: Size, smoothness: Smoothness }
+
+pub inline fn Strip.ink_of(self, cell: Shading) -> CellInk {
   var rows = [u32(0); cell_side + 2]
-  for i in 0..cell_side + 2 { rows[i] = u32(ink.word(left - 8, top + i - 1) >> 32) }
-  for i in 0..cell_side {
-    row = rows[i + 1]
-    edges = (row ^ rows[i]) | (row ^ rows[i + 2]) | (row ^ (row >> 1)) | (row ^ (row <<% 1))
-    var outline = edges & 0x00ff_ff00
-    while outline != 0 {
-      bit = outline.trailing_zeros()
-      outline &= outline - 1
-      square = (((rows[i] >> (bit - 1)) & 7) << 6)
-        | (((row >> (bit - 1)) & 7) << 3)
-        | ((rows[i + 2] >> (bit - 1)) & 7)
-      price = outline_prices[square] * u8(smoothness)
-      if price > 0 { visit(left + 23 - bit, top + i, price) }
+  for i in 0..cell_side + 2 {
+    rows[i] = u32(@ink.word(cell.left - 8, cell.top + i - 1) >> 32)
+  }
+
+  CellInk { rows, left: cell.left, top: @ink_top + cell.top, smoothness: cell.smoothness }
+}
+
+// Goes through the flips in one row of a cell. `unseen` has the pixels of an outline that are left.
+pub type RowFlips {
+  above: u32,
+  row: u32,
+  below: u32,
+  unseen: u32,
+  left: Size,
+  y: Size,
+  smoothness: Smoothness,
+}
+
+pub inline fn CellInk.flips_in_row(self, i: Size) -> RowFlips {
+  (above, row, below) = (@rows[i], @rows[i + 1], @rows[i + 2])
+  edges = (row ^ above) | (row ^ below) | (row ^ (row >> 1)) | (row ^ (row <<% 1))
+  RowFlips {
+    above,
+    row,
+    below,
+    unseen: edges & 0x00ff_ff00,
+    left: @left,
+    y: @top + i,
+    smoothness: @smoothness,
+  }
+}
+
+pub RowFlips is Iterator {
+  inline fn next(edit self) -> Flip? {
+    while @unseen != 0 {
+      bit = @unseen.trailing_zeros()
+      @unseen &= @unseen - 1
+      square = (((@above >> (bit - 1)) & 7) << 6)
+        | (((@row >> (bit - 1)) & 7) << 3)
+        | ((@below >> (bit - 1)) & 7)
+      price = outline_prices[square] * u8(@smoothness)
+      if price > 0 { return Flip { x: @left + 23 - bit, y: @y, price } }
     }
+
+    none
   }
 }
 

@@ -5,12 +5,10 @@
 part survey_proof
 
 import ./parity { Group, group_count }
-import ./prices { Price, Strip }
+import ./prices { Flip, Strip }
 import ./trellis { Candidate }
 
-pub data Flip { x: Size, y: Size, price: Price }
-
-pub spec fn Flip.group(self) -> Group { parity.group_at(@x, @y) }
+pub spec fn group_of(flip: Flip) -> Group { parity.group_at(flip.x, flip.y) }
 
 // The sums that change when all these flips are made.
 pub spec fn checks_of(flips: [Flip]) -> u64 {
@@ -27,14 +25,14 @@ pub type Survey { cheapest: List<Flip?>, ranks: List<u32> }
     @ranks[group] >> 24 == if @cheapest[group] is some(flip) { flip.price } else { 255 }
   }
   claim every group in 0..group_count {
-    if @cheapest[group] is some(flip) { flip.group() == group }
+    if @cheapest[group] is some(flip) { group_of(flip) == group }
   }
 
-pub spec fn Survey.has(self, flip: Flip) -> Bool { @cheapest[flip.group()] == flip }
+pub spec fn Survey.has(self, flip: Flip) -> Bool { @cheapest[group_of(flip)] == flip }
 
 // Whether it has a flip that changes the same sums as this one, and costs no more.
 pub spec fn Survey.covers(self, flip: Flip) -> Bool {
-  @cheapest[flip.group()] is some(kept) and kept.price <= flip.price
+  @cheapest[group_of(flip)] is some(kept) and kept.price <= flip.price
 }
 
 pub fn Survey.new() -> Survey {
@@ -46,9 +44,15 @@ pub fn Survey.new() -> Survey {
   }
 }
 
-pub fn Survey.of(strip: Strip) -> Survey {
+pub simd fn Survey.of(strip: Strip) -> Survey {
   var survey = Survey.new()
-  strip.each_price((x, y, price) => survey.offer(Flip { x, y, price }))
+  for cell in strip.shading() {
+    ink = strip.ink_of(cell)
+    for i in 0..prices.cell_side {
+      for flip in ink.flips_in_row(i) { survey.offer(flip) }
+    }
+  }
+
   survey
 }
 
@@ -94,7 +98,7 @@ pub fn Survey.merge(edit self, other: Survey) {
     }
 
     invariant every flip: Flip {
-      @covers(flip) == ((old self).covers(flip) or (flip.group() < done and other.covers(flip)))
+      @covers(flip) == ((old self).covers(flip) or (group_of(flip) < done and other.covers(flip)))
     }
 
     if cheapest is some(flip) { @offer(flip) }
@@ -141,7 +145,7 @@ pub fn Survey.choose(self, wanted: u64) -> List<Flip>? {
   prove every flip: Flip {
     if @covers(flip) { stand_in(offers, flip) is not none }
   } by {
-    prove search_order.groups.has(flip.group())
+    prove search_order.groups.has(group_of(flip))
   }
 
   choices = trellis.cheapest_flips(candidates, wanted)

@@ -11,7 +11,7 @@ spec fn are_candidates(candidates: [Candidate], offers: [Flip]) -> Bool {
 
 // The position of an offer that's as good as this flip.
 spec fn stand_in(offers: [Flip], flip: Flip) -> Int? {
-  offers.find_where(offer => offer.group() == flip.group() and offer.price <= flip.price)
+  offers.find_where(offer => group_of(offer) == group_of(flip) and offer.price <= flip.price)
 }
 
 spec fn stand_ins(offers: [Flip], flips: [Flip]) -> [Bool] {
