@@ -1,7 +1,9 @@
 // What it costs to flip each pixel. The page is cut into square cells, and only the outlines of the
 // dots in shading cells have a price. Every other pixel is protected.
+part prices_proof
+
 import ./bitmap { Bitmap }
-import ./dots
+import ./dots { is_in_dot }
 
 pub const cell_side = 16
 
@@ -19,13 +21,48 @@ pub type Price = u8 where 1 <= it <= 11 * max_smoothness
 // The page's rows from `top` to just above `bottom`, each of which starts a cell or ends the page.
 // `ink` starts at row `ink_top`, and also has the context rows, as far as the page does.
 pub data Strip { top: Size, bottom: Size, ink_top: Size, ink: Bitmap }
-  where top % cell_side == 0 and ink_top % cell_side == 0
+  where top % cell_side == 0 and ink_top % cell_side == 0 and ink_top <= top
 
 // A pixel that may be flipped, by its place on the page.
 pub data Flip { x: Size, y: Size, price: Price }
 
 // A cell of shading, by its top left corner in the strip's ink.
 pub data Shading { left: Size, top: Size, smoothness: Smoothness }
+
+// Whether this is one of the strip's priced pixels, with its price.
+pub spec fn Strip.allows(self, flip: Flip) -> Bool {
+  opaque
+
+  @shading() returns _ and any cell in @shading() { @allows_in(cell, flip) }
+}
+
+pub spec fn Strip.allows_in(self, cell: Shading, flip: Flip) -> Bool {
+  i = flip.y - @ink_top - cell.top
+  0 <= i < cell_side
+    and @ink_of(cell) returns _
+    and @ink_of(cell).flips_in_row(i) returns _
+    and @ink_of(cell).flips_in_row(i).has(flip)
+}
+
+// Whether all the ink in this box of the bitmap, edges included, belongs to dots.
+pub spec fn has_only_dots(ink: Bitmap, left: Int, top: Int, right: Int, bottom: Int) -> Bool {
+  every x in left..=right {
+    every y in top..=bottom {
+      if ink.is_ink(x, y) { is_in_dot(ink, x, y) }
+    }
+  }
+}
+
+// Nothing within 16 pixels of line art has a price.
+pub proof fn prices_avoid_line_art(strip: Strip, flip: Flip) {
+  require strip.allows(flip)
+
+  spec y = flip.y - strip.ink_top
+  claim has_only_dots(strip.ink, flip.x - 16, y - 16, flip.x + 16, y + 16)
+  claim strip.top <= flip.y and flip.y - flip.y % cell_side < strip.bottom
+
+  unfold strip.allows(flip)
+}
 
 // Calls visit with the place on the page and the price of each pixel that may be flipped.
 pub fn Strip.each_price(self, visit: fn(Size, Size, Price)) {
@@ -38,11 +75,18 @@ pub fn Strip.each_price(self, visit: fn(Size, Size, Price)) {
 }
 
 pub simd fn Strip.shading(self) -> List<Shading> {
+  claim every cell in result { is_clear(self, cell) }
+
   cells = Cells(@ink)
   var found = List<Shading>()
   for top in @top - @ink_top..@bottom - @ink_top by cell_side {
+    invariant every cell in found { is_clear(self, cell) }
+
     for left in 0..@ink.width by cell_side {
+      invariant every cell in found { is_clear(self, cell) }
+
       smoothness = cells.smoothness(left / cell_side, top / cell_side) else continue
+      proof unmarked_cells_are_clear(cells, @ink, left, top)
       found.push(Shading { left, top, smoothness })
     }
   }
@@ -69,6 +113,15 @@ inline fn Contents.add(edit self, other: Contents) {
 type Cells { stride: Size, contents: List<Contents> }
 
 fn Cells.new(ink: Bitmap) -> Cells {
+  // Each cell that has any line art is marked.
+  claim every x: Int {
+    every y: Int {
+      if ink.is_ink(x, y) and not is_in_dot(ink, x, y) {
+        result.is_marked(x / cell_side, y / cell_side)
+      }
+    }
+  }
+
   stride = ink.width.ceil_div(cell_side) + 4
   count = stride * (ink.height.ceil_div(cell_side) + 4)
   var cells = Cells { stride, contents: List.filled(count, Contents {}) }
@@ -78,14 +131,19 @@ fn Cells.new(ink: Bitmap) -> Cells {
     cells.contents[at].add(Contents { dot_count: 1, areas: area, squared_areas: area * area })
   })
 
-  for top in 0..ink.height by cell_side {
-    for left in 0..ink.width by 64 {
-      var pixels = u64(0)
-      for y in top..min(top + cell_side, ink.height) { pixels |= art.word(left, y) }
-      for x in 0..64 by cell_side {
-        if (pixels <<% x) >> (64 - cell_side) == 0 { continue }
-        at = cells.index((left + x) / cell_side, top / cell_side)
-        cells.contents[at].has_line_art = true
+  for row in 0..ink.height.ceil_div(cell_side) {
+    invariant marks_up_to(cells, art, 0, row)
+
+    for word in 0..ink.width.ceil_div(64) {
+      invariant marks_up_to(cells, art, 4 * word, row)
+
+      pixels = any_ink(art, 64 * word, row * cell_side)
+      for i in 0..4 {
+        invariant marks_up_to(cells, art, 4 * word + i, row)
+
+        spec before = cells
+        if (pixels <<% (i * cell_side)) >> (64 - cell_side) != 0 { cells.mark(4 * word + i, row) }
+        proof marking_a_cell(before, cells, art, pixels, word, i, row)
       }
     }
   }
@@ -93,12 +151,51 @@ fn Cells.new(ink: Bitmap) -> Cells {
   cells
 }
 
+// Returns which of 64 columns have any ink in one row of cells.
+inline fn any_ink(art: Bitmap, left: Size, top: Size) -> u64 {
+  proved require left % 8 == 0, left <= art.width, top < art.height
+  claim has_columns(result, art, left, top, top + cell_side)
+
+  var pixels = u64(0)
+  for y in top..min(top + cell_side, art.height) {
+    invariant has_columns(pixels, art, left, top, y)
+
+    proof one_more_row(pixels, art, left, top, y)
+    pixels |= art.word(left, y)
+  }
+
+  pixels
+}
+
+inline fn Cells.mark(edit self, column: Int, row: Int) {
+  claim @is_marked(column, row)
+  claim every c: Int {
+    every r: Int {
+      if (old self).is_marked(c, r) { @is_marked(c, r) }
+    }
+  }
+
+  at = @index(column, row)
+  @contents[at].has_line_art = true
+}
+
 inline fn Cells.index(self, column: Int, row: Int) -> Int { (row + 2) * @stride + column + 2 }
 
 inline fn Cells.square(self, left: Int, top: Int, side: Int) -> Contents {
+  claim if not result.has_line_art { is_unmarked(self, left, top, side, side) }
+
   var held = Contents {}
   for row in top..top + side {
-    for column in left..left + side { held.add(@contents[@index(column, row)]) }
+    invariant if not held.has_line_art { is_unmarked(self, left, top, side, row - top) }
+
+    for column in left..left + side {
+      invariant if not held.has_line_art {
+        is_unmarked(self, left, top, side, row - top)
+          and is_unmarked(self, left, row, column - left, 1)
+      }
+
+      held.add(@contents[@index(column, row)])
+    }
   }
 
   held
@@ -107,6 +204,8 @@ inline fn Cells.square(self, left: Int, top: Int, side: Int) -> Contents {
 // Returns none unless the cell is shading, which is clear of line art and has dots in all four
 // diagonal directions. That leaves out dots that mean something, such as a pupil or an ellipsis.
 inline fn Cells.smoothness(self, column: Int, row: Int) -> Smoothness? {
+  claim if result is not none { is_unmarked(self, column - 1, row - 1, 3, 3) }
+
   near = @square(column - 1, row - 1, 3)
   if near.has_line_art or near.dot_count == 0 { return none }
   for top in [row - 2, row + 1] {
@@ -145,6 +244,7 @@ pub type RowFlips {
   y: Size,
   smoothness: Smoothness,
 }
+  claim @unseen & ~0x00ff_ff00 == 0
 
 pub inline fn CellInk.flips_in_row(self, i: Size) -> RowFlips {
   (above, row, below) = (@rows[i], @rows[i + 1], @rows[i + 2])
@@ -160,20 +260,39 @@ pub inline fn CellInk.flips_in_row(self, i: Size) -> RowFlips {
   }
 }
 
+// Whether the flip is still to come.
+pub spec fn RowFlips.has(self, flip: Flip) -> Bool {
+  bit = @left + 23 - flip.x
+  flip.y == @y
+    and 8 <= bit < 24
+    and has_bit(@unseen, bit)
+    and flip.price == Int(outline_prices[square_at(@above, @row, @below, bit)]) * @smoothness
+}
+
 pub RowFlips is Iterator {
   inline fn next(edit self) -> Flip? {
+    // It skips none, and makes none up.
+    claim every flip: Flip {
+      (old self).has(flip) == (result == flip or (result is not none and @has(flip)))
+    }
+
     while @unseen != 0 {
+      invariant every flip: Flip { (old self).has(flip) == @has(flip) }
+
+      proof lowest_bit_goes(@unseen)
       bit = @unseen.trailing_zeros()
       @unseen &= @unseen - 1
-      square = (((@above >> (bit - 1)) & 7) << 6)
-        | (((@row >> (bit - 1)) & 7) << 3)
-        | ((@below >> (bit - 1)) & 7)
-      price = outline_prices[square] * u8(@smoothness)
+      price = outline_prices[square_at(@above, @row, @below, bit)] * u8(@smoothness)
       if price > 0 { return Flip { x: @left + 23 - bit, y: @y, price } }
     }
 
     none
   }
+}
+
+// The nine pixels around one bit of a row.
+inline fn square_at(above: u32, row: u32, below: u32, bit: Int) -> u32 {
+  (((above >> (bit - 1)) & 7) << 6) | (((row >> (bit - 1)) & 7) << 3) | ((below >> (bit - 1)) & 7)
 }
 
 const outline_prices: List<u8> = List.filled_by(512, square => outline_price(square))
