@@ -45,11 +45,53 @@ pub fn Survey.new() -> Survey {
 }
 
 pub simd fn Survey.of(strip: Strip) -> Survey {
+  // It holds only priced pixels, and has one that's as good for each that it left out.
+  claim every flip: Flip {
+    if result.has(flip) { strip.allows(flip) }
+  }
+
+  claim every flip: Flip {
+    if strip.allows(flip) { result.covers(flip) }
+  }
+
   var survey = Survey.new()
-  for cell in strip.shading() {
+  cells = strip.shading()
+  for done, cell in cells {
+    invariant survey.keeps_to(strip) and covers_cells(survey, strip, cells, done)
+
     ink = strip.ink_of(cell)
     for i in 0..prices.cell_side {
-      for flip in ink.flips_in_row(i) { survey.offer(flip) }
+      spec y = strip.ink_top + cell.top + i
+
+      invariant survey.keeps_to(strip) and covers_cells(survey, strip, cells, done)
+      invariant covers_rows(survey, strip, cell, y)
+
+      row = ink.flips_in_row(i)
+      prove every other: Flip {
+        row.has(other) == (other.y == y and strip.allows_in(cell, other))
+      }
+
+      prove every other: Flip {
+        if row.has(other) { strip.allows(other) }
+      } by {
+        unfold strip.allows(other)
+      }
+
+      for flip in row {
+        invariant survey.keeps_to(strip) and covers_cells(survey, strip, cells, done)
+        invariant covers_rows(survey, strip, cell, y)
+        invariant every other: Flip {
+          if _rest.has(other) { strip.allows(other) }
+        }
+
+        invariant every other: Flip {
+          if other.y == y and strip.allows_in(cell, other) {
+            _rest.has(other) or survey.covers(other)
+          }
+        }
+
+        survey.offer(flip)
+      }
     }
   }
 

@@ -2,6 +2,30 @@
 // kept ones, with the same sums and no higher cost, by toggling each one's stand-in.
 part of survey
 
+// Surveying a strip
+
+spec fn Survey.keeps_to(self, strip: Strip) -> Bool {
+  every flip: Flip {
+    if @has(flip) { strip.allows(flip) }
+  }
+}
+
+spec fn covers_cells(survey: Survey, strip: Strip, cells: [prices.Shading], count: Int) -> Bool {
+  count <= cells.size and every i in 0..count {
+    every flip: Flip {
+      if strip.allows_in(cells[i], flip) { survey.covers(flip) }
+    }
+  }
+}
+
+spec fn covers_rows(survey: Survey, strip: Strip, cell: prices.Shading, end: Int) -> Bool {
+  every flip: Flip {
+    if flip.y < end and strip.allows_in(cell, flip) { survey.covers(flip) }
+  }
+}
+
+// Choosing the flips
+
 spec fn are_candidates(candidates: [Candidate], offers: [Flip]) -> Bool {
   candidates.size == offers.size and every i in 0..offers.size {
     candidates[i].price == offers[i].price
