@@ -105,4 +105,17 @@ pub proof fn word_has_its_pixels(bitmap: Bitmap, left: Int, x: Int, y: Int) {
   }
 }
 
+pub proof fn pixels_are_all_there_is(a: Bitmap, b: Bitmap) {
+  require a.width == b.width, a.height == b.height
+  require every x: Int {
+    every y in 0..a.height { a.is_ink(x, y) == b.is_ink(x, y) }
+  }
+
+  claim a == b
+
+  prove every at in 0..a.bytes.size { a.bytes[at] == b.bytes[at] } by {
+    same_pixels_are_same_byte(a.bytes, b.bytes, a.stride, at)
+  }
+}
+
 inline fn Bitmap.offset(self, x: Int, y: Int) -> Int { (y + 1) * @stride + border_size + (x >> 3) }

@@ -138,3 +138,28 @@ proof fn erasing(
     }
   }
 }
+
+proof fn same_bits_are_same_byte(a: u8, b: u8) {
+  require every bit in 0..8 { has_bit(a, bit) == has_bit(b, bit) }
+  claim a == b by bits
+}
+
+proof fn same_pixels_are_same_byte(a: [u8], b: [u8], stride: Int, at: Int) {
+  require stride > 0, 0 <= at < a.size == b.size
+  require every x: Int {
+    every y: Int { is_set(a, stride, x, y) == is_set(b, stride, x, y) }
+  }
+
+  require stride < 1 << 56, at < 1 << 56
+  claim a[at] == b[at]
+
+  prove every bit in 0..8 { has_bit(a[at], bit) == has_bit(b[at], bit) } by {
+    (x, y) = (8 * (at % stride) + 7 - bit - 64, at / stride - 1)
+    prove byte_at(stride, x, y) == at and (x + 64) % 8 == 7 - bit
+    prove is_set(a, stride, x, y) == is_set(b, stride, x, y)
+    unfold is_set(a, stride, x, y)
+    unfold is_set(b, stride, x, y)
+  }
+
+  same_bits_are_same_byte(a[at], b[at])
+}

@@ -1,10 +1,14 @@
 // Writes a label, in three passes over the page's strips: for its sums, its prices and the new
 // file.
+part labeling_proof
+
 import io
 import parallel
 import ./label { Label }
-import ./page_file { PageFile }
+import ./page_file { PageFile, is_strip_of, strip_height }
+import ./picture { Picture }
 import ./prices { Flip, Strip }
+import ./rules { are_cheapest, has_too_little_freedom, is_priced }
 import ./survey { Survey }
 
 // This many strips are in memory together, and are priced on separate cores.
@@ -14,31 +18,110 @@ const strips_at_once = 8
 pub fn write(path: Path, label: Label) -> List<Flip>? {
   // A page that's refused is left as it was.
   claim if succeeds and result is none { io.save_with never called }
+  claim never uses files except [
+    files.read,
+    page_file.open_to_write,
+    io.sync,
+    io.sync_parent,
+    PageFile.save_flipped,
+  ]
+
+  // What it returns is what `plan` found for this label, and that's all that it saves.
+  claim if succeeds {
+    any plan(_, wanted) returned flips { wanted == label and flips == result }
+  }
+
+  claim if succeeds and result is some(flips) and not flips.is_empty() {
+    PageFile.save_flipped returned _
+  }
+
+  claim PageFile.save_flipped.calls.size <= 1
+  claim before PageFile.save_flipped(page, flips, sums) {
+    sums == label.sums() and every contents: List<u8> {
+      if page.holds(contents) { are_cheapest(flips, page.picture(contents), label) }
+    }
+  }
 
   page = page_file.open_to_write(path)
-  wrong_sums = page.sums() ^ label.sums()
-  if wrong_sums == 0 {
+  flips = try plan(page, label)
+  if flips.is_empty() {
     // The run that wrote this label may have been stopped before it was safely on the disk.
     io.sync(path)
     io.sync_parent(path)
-    return []
+  } else {
+    page.save_flipped(flips, label.sums())
   }
 
-  flips = try survey_page(page).choose(wrong_sums)
-  page.save_flipped(flips, label.sums())
   flips
 }
 
+fn plan(page: PageFile, label: Label) -> List<Flip>? {
+  claim never uses files except [files.read]
+  claim every contents: List<u8> {
+    if succeeds and page.holds(contents) {
+      match result {
+        some(flips) => are_cheapest(flips, page.picture(contents), label)
+        none => has_too_little_freedom(page.picture(contents), label)
+      }
+    }
+  }
+
+  wrong_sums = page.sums() ^ label.sums()
+  if wrong_sums == 0 { return [] }
+  survey_page(page).choose(wrong_sums)
+}
+
 fn survey_page(page: PageFile) -> Survey {
+  claim every contents: List<u8> {
+    if succeeds and page.holds(contents) {
+      is_survey_above(result, page.picture(contents), page.header.height)
+    }
+  }
+
   var whole = Survey.new(), strips = List<Strip>()
   for index in 0..page.strip_count() {
-    (top, bottom) = page.strip_rows(index)
-    strips.push(page.strip(top, bottom))
-    if strips.size == strips_at_once or bottom == page.header.height {
-      for part in parallel.map(strips, strip => Survey.of(strip)) { whole.merge(part) }
+    spec top = (index - strips.size) * strip_height
+
+    invariant strips.size < strips_at_once and (index < page.strip_count() or strips.is_empty())
+    invariant every contents: List<u8> {
+      if page.holds(contents) {
+        is_survey_above(whole, page.picture(contents), top)
+          and are_strips_from(strips, page.picture(contents), top)
+      }
+    }
+
+    strips.push(page.strip(index))
+    if strips.size == strips_at_once or index + 1 == page.strip_count() {
+      spec before = whole
+      add_strips(edit whole, strips)
+      prove every contents: List<u8> {
+        if page.holds(contents) {
+          is_survey_above(whole, page.picture(contents), (index + 1) * strip_height)
+        }
+      } by {
+        adding_strips(
+          before,
+          whole,
+          strips,
+          page.picture(contents),
+          (index + 1 - strips.size) * strip_height,
+        )
+      }
+
       strips.clear()
     }
   }
 
   whole
+}
+
+fn add_strips(edit whole: Survey, strips: [Strip]) {
+  claim has_added(whole, old whole, strips)
+
+  parts = parallel.map(strips, strip => Survey.of(strip))
+  for done, part in parts {
+    invariant has_added(whole, old whole, strips[..done])
+
+    whole.merge(part)
+  }
 }

@@ -137,10 +137,39 @@ pub fn PageFile.sums(self) -> u64 {
   tally.sums()
 }
 
-pub fn PageFile.strip(self, top: Size, bottom: Size) -> Strip {
-  ink_top = max(top - context_rows, 0)
-  rows = @rows(ink_top, min(bottom + context_rows, @header.height))
-  Strip { top, bottom, ink_top, ink: Bitmap(rows, @header.width) }
+// Whether it's one of the page's strips, with all its context.
+pub spec fn is_strip_of(strip: Strip, page: Picture) -> Bool {
+  strip.top % strip_height == 0
+    and strip.top < page.bottom
+    and strip.bottom == min(strip.top + strip_height, page.bottom)
+    and strip.ink_top == max(strip.top - context_rows, 0)
+    and strip.ink_top + strip.ink.height == min(strip.bottom + context_rows, page.bottom)
+    and strip.ink.width == page.width
+    and every x: Int {
+      every y in 0..strip.ink.height { strip.ink.is_ink(x, y) == page.is_ink(x, strip.ink_top + y) }
+    }
+}
+
+pub fn PageFile.strip(self, index: Size) -> Strip {
+  claim if succeeds { result.top == index * strip_height }
+  claim every contents: List<u8> {
+    if succeeds and @holds(contents) { is_strip_of(result, @picture(contents)) }
+  }
+
+  (top, bottom) = @strip_rows(index)
+  (ink_top, ink_bottom) = (max(top - context_rows, 0), min(bottom + context_rows, @header.height))
+  rows = @rows(ink_top, ink_bottom)
+  ink = Bitmap(rows, @header.width)
+  prove ink.height == ink_bottom - ink_top
+  spec cut = Picture { bytes: rows, width: @header.width, top: ink_top, bottom: ink_bottom }
+  prove every x: Int {
+    every y in 0..ink.height { ink.is_ink(x, y) == cut.is_ink(x, ink_top + y) }
+  } by {
+    unfold cut.is_ink(x, ink_top + y)
+    unfold Picture { bytes: rows, width: @header.width, top: 0, bottom: ink.height }.is_ink(x, y)
+  }
+
+  Strip { top, bottom, ink_top, ink }
 }
 
 // Replaces the file with a copy that has these flips, all or nothing. The copy is only kept if it

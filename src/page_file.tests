@@ -20,8 +20,7 @@ test "a strip is priced just as it would be in the whole page" {
   io.save("a", page.file())
   file = open("a")
   for index in 0..file.strip_count() {
-    (top, bottom) = file.strip_rows(index)
-    file.strip(top, bottom).each_price((x, y, price) => by_strips.push((x, y, price)))
+    file.strip(index).each_price((x, y, price) => by_strips.push((x, y, price)))
   }
 
   expect by_strips == whole

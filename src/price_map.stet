@@ -17,7 +17,7 @@ pub fn draw(page: PageFile, add: fn([u8]) fails io.Error) {
       }
     }
 
-    page.strip(top, bottom)
+    page.strip(index)
       .each_price((x, y, price) => { grays[(y - top) * width + x] = darkest_gray + price })
 
     add(grays)
