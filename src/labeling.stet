@@ -66,9 +66,26 @@ fn plan(page: PageFile, label: Label) -> List<Flip>? {
     }
   }
 
+  claim every contents: List<u8> {
+    if succeeds and page.holds(contents) and result is some(flips) {
+      every flip in flips { rules.is_clear_of_line_art(flip, page.picture(contents)) }
+    }
+  }
+
   wrong_sums = page.sums() ^ label.sums()
   if wrong_sums == 0 { return [] }
-  survey_page(page).choose(wrong_sums)
+  survey = survey_page(page)
+  prove every contents: List<u8> {
+    every flip: Flip {
+      if page.holds(contents) and survey.has(flip) {
+        rules.is_clear_of_line_art(flip, page.picture(contents))
+      }
+    }
+  } by {
+    rules.priced_pixels_are_clear(flip, page.picture(contents))
+  }
+
+  survey.choose(wrong_sums)
 }
 
 fn survey_page(page: PageFile) -> Survey {

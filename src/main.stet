@@ -7,6 +7,19 @@ import ./label { Label }
 import ./labeling
 import ./page_file { NotAPage }
 import ./price_map
+import ./rules
+
+// No command flips a pixel of line art, or one within 16 pixels of it.
+claim before page_file.PageFile.save_flipped(page, flips, _) {
+  every contents: List<u8> {
+    if page.holds(contents) {
+      every flip in flips { rules.is_clear_of_line_art(flip, page.picture(contents)) }
+    }
+  }
+}
+
+// There's no other way to change a file, except that `prices` saves its picture.
+claim never uses files except [files.read, labeling.write, draw_prices]
 
 // Hides a manga page's number and revision in its screentone. Pages are raw PBM (P4) files.
 type Command =
@@ -55,6 +68,15 @@ fn read_label(path: Path) -> u8 {
 }
 
 fn draw_prices(path: Path, options: Prices) -> u8 {
+  claim never uses files except [files.read, io.save_or_print]
+
+  // It never draws over the page.
+  claim before io.save_or_print(saved, _) {
+    any io.is_same_file(first, second) returned false {
+      saved is some(out) and identical(first, out) and identical(second, path)
+    }
+  }
+
   out = options.out.path()
   if io.is_same_file(out, path) { return io.report(failed, "tonelabel: --out is an input") }
   page = page_file.open(path)

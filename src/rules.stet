@@ -1,6 +1,9 @@
 // What a write promises about a whole page, in the words that its claims use. None of this is
 // compiled.
+part rules_proof
+
 import ./bitmap
+import ./dots { Patch }
 import ./label { Label }
 import ./page_file { is_strip_of }
 import ./parity
@@ -29,6 +32,80 @@ pub spec fn are_cheapest(flips: [Flip], page: Picture, label: Label) -> Bool {
 
 pub spec fn has_too_little_freedom(page: Picture, label: Label) -> Bool {
   every flips: [Flip] { not can_label(flips, page, label) }
+}
+
+// Whether the patch is all ink, and touches none of the page's other ink, even at a corner.
+pub spec fn stands_apart(patch: Patch, page: Picture) -> Bool {
+  every x: Int {
+    every y: Int {
+      if patch.has(x, y) {
+        page.is_ink(x, y) and every near_x in x - 1..=x + 1 {
+          every near_y in y - 1..=y + 1 {
+            if page.is_ink(near_x, near_y) { patch.has(near_x, near_y) }
+          }
+        }
+      }
+    }
+  }
+}
+
+// This says nothing of strips, cells or prices, so it doesn't share their mistakes.
+pub spec fn is_line_art(page: Picture, x: Int, y: Int) -> Bool {
+  opaque
+
+  page.is_ink(x, y) and not any patch: Patch {
+    patch.has(x, y) and patch.is_dot_sized() and stands_apart(patch, page)
+  }
+}
+
+// Whether the pixels are all ink, and each touches the one before it.
+pub spec fn is_stroke(pixels: [(Size, Size)], page: Picture) -> Bool {
+  (every pixel in pixels { page.is_ink(pixel.0, pixel.1) })
+    and every i in 1..pixels.size { distance(pixels[i - 1], pixels[i]) <= 1 }
+}
+
+pub spec fn distance(a: (Size, Size), b: (Size, Size)) -> Int {
+  max(max(a.0 - b.0, b.0 - a.0), max(a.1 - b.1, b.1 - a.1))
+}
+
+// Any stroke that's more than 16 pixels across is line art all along, however it bends.
+pub proof fn long_strokes_are_line_art(pixels: [(Size, Size)], page: Picture, at: Int) {
+  require is_stroke(pixels, page), 0 <= at < pixels.size
+  require distance(pixels[0], pixels[pixels.size - 1]) >= 16
+  claim is_line_art(page, pixels[at].0, pixels[at].1)
+
+  prove every patch: Patch {
+    if patch.has(pixels[at].0, pixels[at].1) and stands_apart(patch, page) {
+      not patch.is_dot_sized()
+    }
+  } by {
+    patch_has_whole_stroke(patch, pixels, page, at)
+    patch_has_whole_stroke(patch, pixels, page, pixels.size - 1)
+  }
+}
+
+pub spec fn is_clear_of_line_art(flip: Flip, page: Picture) -> Bool {
+  every x in flip.x - 16..=flip.x + 16 {
+    every y in flip.y - 16..=flip.y + 16 { not is_line_art(page, x, y) }
+  }
+}
+
+// A strip has enough context to see the page's line art, even where that crosses its edge.
+pub proof fn priced_pixels_are_clear(flip: Flip, page: Picture) {
+  require page.top == 0, is_priced(flip, page)
+  claim is_clear_of_line_art(flip, page)
+
+  unfold is_priced(flip, page)
+  prove every strip: Strip {
+    if is_strip_of(strip, page) and strip.allows(flip) { is_clear_of_line_art(flip, page) }
+  } by {
+    prices.prices_avoid_line_art(strip, flip)
+    prove every x in flip.x - 16..=flip.x + 16 {
+      every y in flip.y - 16..=flip.y + 16 { not is_line_art(page, x, y) }
+    } by {
+      dots_are_not_line_art(strip, page, x, y)
+    }
+  }
 }
 
 pub proof fn strips_are_unique(a: Strip, b: Strip, page: Picture) {
