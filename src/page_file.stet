@@ -21,9 +21,11 @@ pub type PageFile { path: Path, file: io.File, as_opened: io.Stat, pub readonly 
 pub spec fn PageFile.holds(self, contents: [u8]) -> Bool { io.holds(@file.name, contents) }
 
 // The page that's in a file with this header and these contents.
-pub spec fn PageFile.picture(self, contents: [u8]) -> Picture {
-  bytes = contents[min(@header.rows_at, contents.size)..]
-  Picture { bytes, width: @header.width, top: 0, bottom: @header.height }
+pub spec fn PageFile.picture(self, contents: [u8]) -> Picture { picture_in(contents, @header) }
+
+pub spec fn picture_in(contents: [u8], header: pbm.Header) -> Picture {
+  bytes = contents[min(header.rows_at, contents.size)..]
+  Picture { bytes, width: header.width, top: 0, bottom: header.height }
 }
 
 pub fn open(path: Path) -> PageFile { from_file(path, io.open(path)) }
@@ -175,6 +177,14 @@ pub fn PageFile.strip(self, index: Size) -> Strip {
 // Replaces the file with a copy that has these flips, all or nothing. The copy is only kept if it
 // has the expected sums, and nobody else has saved the page meanwhile.
 pub fn PageFile.save_flipped(self, flips: [Flip], expected_sums: u64) {
+  claim never uses files except [files.read, io.save_with]
+  claim before io.save_with(path, _, _) { identical(path, @path) }
+  claim before PageFile.copy_flipped(_, made, sums, _) { made == flips and sums == expected_sums }
+  claim PageFile.copy_flipped.calls.size <= 1
+  claim if succeeds {
+    PageFile.copy_flipped returned _ and PageFile.is_current returned true
+  }
+
   io.save_with(@path, add => {
     _ = @copy_flipped(flips, expected_sums, add)
     if not @is_current() { fail @file.error(:changed) }
@@ -193,7 +203,8 @@ fn PageFile.copy_flipped(
   // The new file differs from the old one at the flips, and nowhere else.
   claim every contents: List<u8> {
     if succeeds and @holds(contents) {
-      result.size == contents.size and is_flipped(result, contents, @header, flips, 0)
+      result.size == contents.size >= @header.row_at(@header.height)
+        and is_flipped(result, contents, @header, flips, 0)
     }
   }
 

@@ -4,9 +4,11 @@ part rules_proof
 
 import ./bitmap
 import ./dots { Patch }
+import ./flipping
 import ./label { Label }
-import ./page_file { is_strip_of }
+import ./page_file { is_strip_of, picture_in }
 import ./parity
+import ./pbm { Header }
 import ./picture { Picture }
 import ./prices { Flip, Strip }
 import ./survey { checks_of, cost_of }
@@ -30,8 +32,73 @@ pub spec fn are_cheapest(flips: [Flip], page: Picture, label: Label) -> Bool {
   }
 }
 
+// No strip could make its own sums more cheaply, and nor could any other band of rows.
+pub proof fn each_strip_is_cheapest(
+  flips: [Flip],
+  page: Picture,
+  label: Label,
+  top: Int,
+  bottom: Int,
+  other: [Flip],
+) {
+  spec own = flips.filter(flip => top <= flip.y < bottom)
+
+  require are_cheapest(flips, page, label)
+  require checks_of(other) == checks_of(own), every flip in other { is_priced(flip, page) }
+
+  require flips.size + other.size <= Size.max_items()
+
+  claim cost_of(own) <= cost_of(other)
+
+  rest = flips.filter(flip => not (top <= flip.y < bottom))
+  flips_split(flips, top, bottom)
+  flips_join(rest, other)
+  prove can_label(rest + other, page, label)
+  prove cost_of(rest + other) == cost_of(rest) + cost_of(other)
+}
+
 pub spec fn has_too_little_freedom(page: Picture, label: Label) -> Bool {
   every flips: [Flip] { not can_label(flips, page, label) }
+}
+
+// Whether `after` is `before` with these flips. Two flips of one pixel would cancel out.
+pub spec fn has_flips(after: Picture, before: Picture, flips: [Flip]) -> Bool {
+  every y in 0..before.bottom {
+    every x in 0..before.width {
+      (after.is_ink(x, y) != before.is_ink(x, y)) == is_toggled(flips, x, y)
+    }
+  }
+}
+
+pub spec fn is_toggled(flips: [Flip], x: Int, y: Int) -> Bool {
+  flips.count(flip => flip.x == x and flip.y == y) % 2 == 1
+}
+
+// What's proved of the new file's bytes is true of its picture.
+pub proof fn flipped_file_has_the_flips(after: [u8], before: [u8], header: Header, flips: [Flip]) {
+  require after.size == before.size,
+    before.size >= header.rows_at + header.height * header.row_size()
+  require flipping.is_flipped(after, before, header, flips, 0)
+  claim has_flips(picture_in(after, header), picture_in(before, header), flips)
+
+  prove every y in 0..header.height {
+    every x in 0..header.width {
+      (picture_in(after, header).is_ink(x, y) != picture_in(before, header).is_ink(x, y))
+        == is_toggled(flips, x, y)
+    }
+  } by {
+    pixel_follows_its_bit(after, before, header, flips, x, y)
+  }
+}
+
+// Flips change a page's sums by their columns, so `can_label` is about the page that they'd make.
+pub proof fn flips_change_their_sums(after: Picture, before: Picture, flips: [Flip]) {
+  require after.width == before.width, after.top == before.top == 0, after.bottom == before.bottom
+  require has_flips(after, before, flips), every flip in flips { before.has(flip.x, flip.y) }
+  claim parity.sums_of(after) == parity.sums_of(before) ^ checks_of(flips)
+
+  rows_change_their_sums(after, before, flips, before.bottom)
+  all_flips_are_before(flips, before)
 }
 
 // Whether the patch is all ink, and touches none of the page's other ink, even at a corner.
