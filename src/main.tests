@@ -279,3 +279,25 @@ test "a long comment and a long tail are kept" with scenarios {
     expect run_command("read a") == CommandResult { stdout: "a: page 5, revision 1\n" }
   })
 }
+
+test "reading exits with the highest code, in whatever order the files come" with scenarios {
+  with_tool(() => {
+    write_file("labeled", labeled_by_hand(Label { page: 1, revision: 1 }).file())
+    write_file("blank", Drawing(9, 9, (_, _) => false).file())
+    expect run_command("read blank labeled").exit_code == 1
+    expect run_command("read blank missing").exit_code == 2
+    expect run_command("read missing blank").exit_code == 2
+  })
+}
+
+test "of several pictures, only the first is the page" with scenarios {
+  picture = Drawing(96, 96, is_tone).file()
+  with_tool(() => {
+    write_file("a", picture + picture)
+    expect run_command("write a --page 5 --revision 1").exit_code == 0
+    expect contents("a")[picture.size..] == picture
+
+    write_file("first", contents("a")[..picture.size])
+    expect run_command("read first") == CommandResult { stdout: "first: page 5, revision 1\n" }
+  })
+}

@@ -48,3 +48,15 @@ test "a copy whose sums are wrong isn't kept" {
 
   expect io.read("a") == original
 }
+
+test "a page that's cut short after it's opened is neither read nor saved" {
+  original = grain(40, 40, 30, 1).file()
+  io.save("a", original)
+  page = open("a")
+  sums = page.sums()
+  size = each(3, 100)  // in the header, or in the rows
+  io.open_to_write("a").resize(size)
+  expect page.sums() fails io.Error { reason: :changed, .. }
+  expect page.save_flipped([], sums) fails io.Error { reason: :changed, .. }
+  expect io.read("a") == original[..size]
+}
