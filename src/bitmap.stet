@@ -100,7 +100,6 @@ pub proof fn word_has_its_pixels(bitmap: Bitmap, left: Int, x: Int, y: Int) {
     == (left <= x < left + 64 and bitmap.is_ink(x, y))
 
   if bitmap.has_word(left, y) {
-    prove 0 <= byte_at(bitmap.stride, left, y) <= bitmap.bytes.size - 8
     if left <= x < left + 64 { load_has_its_pixels(bitmap.bytes, bitmap.stride, left, x, y) }
   }
 }

@@ -21,18 +21,6 @@ spec fn has_rows(bytes: [u8], stride: Int, picture: Picture, count: Int) -> Bool
   }
 }
 
-proof fn rows_are_apart(stride: Int, x: Int, y: Int, row: Int) {
-  require 0 <= x + 64 < 8 * stride
-  claim if y < row { byte_at(stride, x, y) < (row + 1) * stride }
-  claim if y > row { byte_at(stride, x, y) >= (row + 2) * stride }
-}
-
-proof fn mask_keeps_pixels(byte: u8, padding: Int, bit: Int) {
-  require 0 <= padding < 8, 0 <= bit < 8
-  claim has_bit(byte & (u8(0xff) <<% padding), bit)
-    == (bit >= padding and has_bit(byte, bit)) by bits
-}
-
 proof fn copying_a_row(before: [u8], after: [u8], stride: Int, picture: Picture, row: Int) {
   spec size = picture.row_size()
   spec start = (row + 1) * stride + border_size
@@ -60,30 +48,12 @@ proof fn copying_a_row(before: [u8], after: [u8], stride: Int, picture: Picture,
     every y: Int {
       is_set(after, stride, x, y) == (y <= row and picture.is_ink(x, y))
     }
-  } by {
-    prove is_set(before, stride, x, y) == (y < row and picture.is_ink(x, y))
-    unfold is_set(before, stride, x, y)
-    unfold is_set(after, stride, x, y)
-    unfold picture.is_ink(x, y)
-    if 0 <= x + 64 < 8 * stride { rows_are_apart(stride, x, y, row) }
-    if y == row and 0 <= x < 8 * size {
-      prove byte_at(stride, x, y) == start + x / 8 and (x + 64) % 8 == x % 8
-      mask_keeps_pixels(picture.bytes[row * size + size - 1], 8 * size - picture.width, 7 - x % 8)
-      cases x / 8 == size - 1
-    }
   }
 }
 
 proof fn load_has_its_bytes(bytes: [u8], at: Int, i: Int) {
   require 0 <= at <= bytes.size - 8, 0 <= i < 8
   claim u8.wrap(bytes.load_be64(at) >> (56 - 8 * i)) == bytes[at + i]
-
-  cases i
-}
-
-proof fn byte_has_its_bits(word: u64, i: Int, bit: Int) {
-  require 0 <= i < 8, 0 <= bit < 8
-  claim has_bit(u8.wrap(word >> (56 - 8 * i)), bit) == has_bit(word, 56 - 8 * i + bit) by bits
 }
 
 proof fn load_has_its_pixels(bytes: [u8], stride: Int, left: Int, x: Int, y: Int) {
@@ -92,14 +62,7 @@ proof fn load_has_its_pixels(bytes: [u8], stride: Int, left: Int, x: Int, y: Int
   claim has_pixel(bytes.load_be64(byte_at(stride, left, y)), left, x) == is_set(bytes, stride, x, y)
 
   (at, i) = (byte_at(stride, left, y), (x - left) / 8)
-  prove byte_at(stride, x, y) == at + i and (x + 64) % 8 == (x - left) % 8
   load_has_its_bytes(bytes, at, i)
-  byte_has_its_bits(bytes.load_be64(at), i, 7 - (x - left) % 8)
-}
-
-proof fn clearing_bits(word: u64, cleared: u64, bit: Int) {
-  require 0 <= bit < 64
-  claim has_bit(word & ~cleared, bit) == (has_bit(word, bit) and not has_bit(cleared, bit)) by bits
 }
 
 proof fn erasing(
@@ -127,21 +90,7 @@ proof fn erasing(
   claim is_set(after, stride, x, y)
     == (is_set(before, stride, x, y) and not (y == row and has_pixel(pixels, left, x)))
 
-  if y == row and left <= x < left + 64 {
-    load_has_its_pixels(before, stride, left, x, y)
-    load_has_its_pixels(after, stride, left, x, y)
-    clearing_bits(before.load_be64(start), pixels, 63 - (x - left))
-  } else {
-    if 0 <= x + 64 < 8 * stride {
-      rows_are_apart(stride, x, y, row)
-      prove byte_at(stride, x, y) < start or byte_at(stride, x, y) >= start + 8
-    }
-  }
-}
-
-proof fn same_bits_are_same_byte(a: u8, b: u8) {
-  require every bit in 0..8 { has_bit(a, bit) == has_bit(b, bit) }
-  claim a == b by bits
+  if y == row and left <= x < left + 64 { load_has_its_pixels(before, stride, left, x, y) }
 }
 
 proof fn same_pixels_are_same_byte(a: [u8], b: [u8], stride: Int, at: Int) {
@@ -155,11 +104,6 @@ proof fn same_pixels_are_same_byte(a: [u8], b: [u8], stride: Int, at: Int) {
 
   prove every bit in 0..8 { has_bit(a[at], bit) == has_bit(b[at], bit) } by {
     (x, y) = (8 * (at % stride) + 7 - bit - 64, at / stride - 1)
-    prove byte_at(stride, x, y) == at and (x + 64) % 8 == 7 - bit
     prove is_set(a, stride, x, y) == is_set(b, stride, x, y)
-    unfold is_set(a, stride, x, y)
-    unfold is_set(b, stride, x, y)
   }
-
-  same_bits_are_same_byte(a[at], b[at])
 }

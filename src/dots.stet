@@ -77,8 +77,6 @@ pub simd fn line_art(ink: Bitmap, visit: fn(Dot)) -> Bitmap {
 
     // Each word has 48 pixels to look at, and 8 on either side for their neighbors.
     for left in -8..art.width - 8 by 48 {
-      invariant lacks_only_dots(art, ink)
-
       row = art.word(left, y)
 
       // A shape's first pixel has no ink to its left or above it.
@@ -88,11 +86,7 @@ pub simd fn line_art(ink: Bitmap, visit: fn(Dot)) -> Bitmap {
         invariant lacks_only_dots(art, ink) and is_within(corners, row)
 
         x = left + 63 - corners.trailing_zeros()
-        proof {
-          lowest_corner(corners, row)
-          bitmap.word_has_its_pixels(seen, left, x, y)
-        }
-
+        proof bitmap.word_has_its_pixels(seen, left, x, y)
         if erase_dot(edit art, x, y, proof_only(ink)) is some(dot) { visit(dot) }
         corners &= corners - 1
       }
@@ -151,11 +145,7 @@ inline fn erase_dot(edit art: Bitmap, x: Int, top: Int, page: ProofOnly<Bitmap>)
 
   if height == 0 { return none }  // It was erased from another of its corners.
   var area = 0
-  for i in 1..height + 1 {
-    invariant area == shape[1..i].sum(pixels => pixels.count_ones())
-
-    area += shape[i].count_ones()
-  }
+  for i in 1..height + 1 { area += shape[i].count_ones() }
 
   if not is_dot(max(height, span(outline)), area) { return none }
   spec before = art
@@ -166,7 +156,7 @@ inline fn erase_dot(edit art: Bitmap, x: Int, top: Int, page: ProofOnly<Bitmap>)
   }
 
   for i in 1..height + 1 {
-    invariant art.width == before.width and art.height == before.height
+    // The dot's rows so far are gone, and no other pixel is.
     invariant is_erased(art, before, patch, top + i - 1)
 
     spec last = art

@@ -33,15 +33,6 @@ spec fn is_central(seed: u64) -> Bool {
 proof fn seed_is_central(x: Int, seed: u64) {
   require 0 <= x < 1 << 56, seed == u64(1) << (63 - (x - ((x & ~7) - 24)))
   claim is_central(seed)
-
-  prove x - (x & ~7) == x % 8
-
-  cases x % 8
-}
-
-proof fn lowest_corner(corners: u64, row: u64) {
-  require corners != 0, is_within(corners, row)
-  claim has_bit(row, corners.trailing_zeros()) and is_within(corners & (corners - 1), row) by bits
 }
 
 proof fn found_is_ink(seeds: u64, ink: u64, had: u64) {
@@ -54,13 +45,6 @@ spec fn after_long_run(pixels: u64) -> u64 {
   four = two & (two >> 2)
   eight = four & (four >> 4)
   (eight & (eight >> 8) & (pixels >> 16)) >> 1
-}
-
-proof fn spreading_right(seeds: u64, ink: u64) {
-  spec spread = spread_right(seeds & ink, ink)
-  claim is_within(seeds & ink, spread) by bits
-  claim is_within(spread, ink) by bits
-  claim is_within((spread >> 1) & ink & ~spread, after_long_run(spread)) by bits
 }
 
 proof fn carrying_left(seeds: u64, spread: u64, ink: u64, cut: u64) {
@@ -84,7 +68,6 @@ proof fn only_long_runs_are_cut(seeds: u64, ink: u64) {
   claim is_within(widen(runs) & ink & ~runs, after_long_run(runs))
 
   spread = spread_right(seeds & ink, ink)
-  spreading_right(seeds, ink)
   carrying_left(seeds & ink, spread, ink, after_long_run(spread))
   long_run_stays(spread, runs, widen(runs) & ink & ~runs)
 }
@@ -114,17 +97,11 @@ proof fn runs_are_filled(seeds: u64, ink: u64, had: u64) {
   }
 
   only_long_runs_are_cut(seeds, ink)
-  new_pixels(seeds & ink, runs, ink, had)
   long_run_is_wide(found)
   if holds_neighbors(had, ink, had) and after_long_run(found) == 0 {
     long_run_is_new(runs, ink, had)
     runs_join(runs, ink, had, after_long_run(runs))
   }
-}
-
-proof fn new_pixels(seeds: u64, runs: u64, ink: u64, had: u64) {
-  require is_within(seeds, runs), is_within(runs, ink)
-  claim is_within(runs & ~had, ink) and is_within(seeds, had | (runs & ~had)) by bits
 }
 
 proof fn outline_grows(outline: u64, found: u64) {
@@ -140,17 +117,6 @@ proof fn pixel_is_in_outline(pixels: u64, outline: u64, bit: Int) {
 proof fn outline_is_central(outline: u64, seed: u64) {
   require is_central(seed), is_within(seed, outline), span(outline) <= max_dot_side
   claim outline.trailing_zeros() >= 1 and outline.leading_zeros() >= 1 by bits
-}
-
-proof fn neighbor_is_held(held: u64, ink: u64, pixels: u64, bit: Int, near: Int) {
-  require 1 <= bit < 63, bit - 1 <= near <= bit + 1
-  require holds_neighbors(held, ink, pixels), has_bit(pixels, bit), has_bit(ink, near)
-  claim has_bit(held, near)
-
-  prove has_bit(widen(pixels), bit - 1)
-    and has_bit(widen(pixels), bit)
-    and has_bit(widen(pixels), bit + 1) by bits
-  prove if has_bit(widen(pixels), near) { has_bit(held, near) } by bits
 }
 
 // The flood fill
@@ -169,7 +135,6 @@ proof fn ink_is_inside(art: Bitmap, left: Int, y: Int) {
   require left % 8 == 0, -64 <= left <= art.width, art.pixels(left, y) != 0
   claim 0 <= y < art.height
 
-  lowest_corner(art.pixels(left, y), art.pixels(left, y))
   bitmap.word_has_its_pixels(art, left, left + 63 - art.pixels(left, y).trailing_zeros(), y)
 }
 
@@ -218,23 +183,16 @@ spec fn has_seeds(
 proof fn blank_is_settled(ink: u64) {
   about is_settled(0, ink, 0, 0)
   claim is_settled(0, ink, 0, 0)
-
-  prove holds_neighbors(0, ink, 0) by bits
 }
 
 proof fn blank_is_sound(ink: u64) {
   about is_sound_row(0, ink, 0)
   claim is_sound_row(0, ink, 0)
-
-  prove holds_neighbors(0, ink, 0) and is_within(0, ink) by bits
 }
 
 proof fn row_stays_sound(held: u64, ink: u64, outline: u64, found: u64) {
   require is_sound_row(held, ink, outline)
   claim is_sound_row(held, ink, outline | found)
-
-  prove is_within(held, outline)
-  prove is_within(held, outline | found) by bits
 }
 
 proof fn row_is_filled(had: u64, ink: u64, outline: u64, seeds: u64, above: u64, below: u64) {
@@ -246,17 +204,9 @@ proof fn row_is_filled(had: u64, ink: u64, outline: u64, seeds: u64, above: u64,
   claim is_sound_row(had | found, ink, outline | found)
     and is_settled(had | found, ink, above, below)
 
-  unfold is_sound_row(had, ink, outline)
   runs_are_filled(seeds, ink, had)
   outline_grows(outline, found)
   joining_pixels(had, found, ink, outline)
-  prove if above == 0 and below == 0 { holds_neighbors(had | found, ink, above | below) } by {
-    nothing_has_no_neighbors(had | found, ink)
-  }
-}
-
-proof fn nothing_has_no_neighbors(held: u64, ink: u64) {
-  claim holds_neighbors(held, ink, 0) by bits
 }
 
 proof fn joining_pixels(had: u64, found: u64, ink: u64, outline: u64) {
@@ -269,9 +219,6 @@ proof fn joining_pixels(had: u64, found: u64, ink: u64, outline: u64) {
 proof fn row_stays_settled(held: u64, ink: u64, above: u64, below: u64, found: u64) {
   require is_settled(held, ink, above, below), widen(found) & ink & ~held == 0
   claim is_settled(held, ink, above, below | found)
-
-  prove holds_neighbors(held, ink, above | below)
-  prove holds_neighbors(held, ink, above | (below | found)) by bits
 }
 
 proof fn first_seed_is_found(seed: u64, ink: u64) {
@@ -323,8 +270,6 @@ proof fn flooding_a_row(
 
   prove every i in 0..row {
     is_settled(shape[i], ink[i], shape[max(i - 1, 0)], shape[i + 1])
-  } by {
-    cases i == at, i == at - 1
   }
 
   if had_height == 0 and found != 0 { first_seed_is_found(first, ink[at]) }
@@ -368,10 +313,7 @@ proof fn flood_is_dot_sized(
       }
     }
   } by {
-    unfold patch.has(x, y)
     i = y - top + 1
-    prove 1 <= i <= height and is_sound_row(shape[i], ink[i], outline)
-    unfold is_sound_row(shape[i], ink[i], outline)
     pixel_is_in_outline(shape[i], outline, 63 - (x - left))
   }
 }
@@ -379,9 +321,6 @@ proof fn flood_is_dot_sized(
 proof fn either_row(held: u64, ink: u64, above: u64, below: u64) {
   require is_settled(held, ink, above, below)
   claim holds_neighbors(held, ink, above) and holds_neighbors(held, ink, below)
-
-  prove holds_neighbors(held, ink, above | below)
-  prove holds_neighbors(held, ink, above) and holds_neighbors(held, ink, below) by bits
 }
 
 proof fn neighbor_is_flooded(
@@ -414,17 +353,10 @@ proof fn neighbor_is_flooded(
   prove 1 <= i <= height and is_sound_row(shape[i], ink[i], outline)
   unfold is_sound_row(shape[i], ink[i], outline)
   pixel_is_in_outline(shape[i], outline, 63 - (x - left))
-  pixel_is_in_outline(shape[i], ink[i], 63 - (x - left))
   bitmap.word_has_its_pixels(art, left, x, y)
   bitmap.word_has_its_pixels(art, left, near_x, near_y)
   either_row(shape[near], ink[near], shape[max(near - 1, 0)], shape[near + 1])
   prove holds_neighbors(shape[near], ink[near], shape[i]) by { cases near == i, near < i }
-  if art.is_ink(near_x, near_y) {
-    neighbor_is_held(shape[near], ink[near], shape[i], 63 - (x - left), 63 - (near_x - left))
-    prove shape[near] != 0
-    prove 1 <= near <= height
-    unfold patch.has(near_x, near_y)
-  }
 }
 
 proof fn flood_stands_apart(
@@ -496,19 +428,5 @@ proof fn erasing_a_dot(art: Bitmap, before: Bitmap, ink: Bitmap, patch: Patch) {
   require is_erased(art, before, patch, patch.top + patch.rows.size)
   claim lacks_only_dots(art, ink)
 
-  prove every x: Int {
-    every y: Int {
-      art.is_ink(x, y) == (before.is_ink(x, y) and not patch.has(x, y))
-    }
-  } by {
-    unfold patch.has(x, y)
-  }
-
   prove patch.stands_apart_in(ink)
-  prove every x: Int {
-    every y: Int { is_accounted_for(art, ink, x, y) }
-  } by {
-    prove is_accounted_for(before, ink, x, y)
-    prove if patch.has(x, y) { is_in_dot(ink, x, y) }
-  }
 }

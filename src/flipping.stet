@@ -98,14 +98,6 @@ pub proof fn no_flips_outside_rows(bytes: [u8], header: Header, flips: [Flip], o
   require offset + bytes.size <= header.rows_at
     or offset >= header.rows_at + header.height * header.row_size()
   claim is_flipped(bytes, bytes, header, flips, offset)
-
-  prove every i in 0..bytes.size {
-    every bit in 0..8 { not changes_bit(flips, header, offset + i, bit) }
-  } by {
-    prove every flip in flips { not is_bit_of(flip, header, offset + i, bit) } by {
-      rows_are_in_order(header, flip, header.height)
-    }
-  }
 }
 
 pub proof fn pieces_join(

@@ -42,12 +42,6 @@ proof fn adding_strips(before: Survey, after: Survey, strips: [Strip], page: Pic
   spec end = top + strips.size * strip_height
   claim is_survey_above(after, page, end)
 
-  prove every flip: Flip {
-    if after.has(flip) { is_priced(flip, page) }
-  } by {
-    unfold is_priced(flip, page)
-  }
-
   prove every strip: Strip {
     if is_strip_of(strip, page) and strip.top < end { covers_strip(after, strip) }
   } by {

@@ -97,15 +97,7 @@ pub fn PageFile.rows(self, top: Size, bottom: Size) -> List<u8> {
   }
 
   start = @header.row_at(top)
-  bytes = @file.read_exact(start, @header.row_at(bottom) - start) else fail @file.error(:changed)
-  spec rows = Picture { bytes, width: @header.width, top, bottom }
-  prove every contents: List<u8> {
-    if @holds(contents) { rows.is_part_of(@picture(contents)) }
-  } by {
-    picture.slice_is_part(@picture(contents), rows)
-  }
-
-  bytes
+  @file.read_exact(start, @header.row_at(bottom) - start) else fail @file.error(:changed)
 }
 
 pub fn PageFile.sums(self) -> u64 {
@@ -166,9 +158,6 @@ pub fn PageFile.strip(self, index: Size) -> Strip {
   spec cut = Picture { bytes: rows, width: @header.width, top: ink_top, bottom: ink_bottom }
   prove every x: Int {
     every y in 0..ink.height { ink.is_ink(x, y) == cut.is_ink(x, ink_top + y) }
-  } by {
-    unfold cut.is_ink(x, ink_top + y)
-    unfold Picture { bytes: rows, width: @header.width, top: 0, bottom: ink.height }.is_ink(x, y)
   }
 
   Strip { top, bottom, ink_top, ink }

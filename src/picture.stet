@@ -31,12 +31,4 @@ pub proof fn slice_is_part(page: Picture, slice: Picture) {
   require 0 <= start <= end <= page.bytes.size, slice.bytes == page.bytes[start..end]
 
   claim slice.is_part_of(page)
-
-  prove every y in slice.top..slice.bottom {
-    every x in 0..slice.width { slice.is_ink(x, y) == page.is_ink(x, y) }
-  } by {
-    at = (y - slice.top) * page.row_size() + x / 8
-    prove 0 <= at < end - start
-    prove (y - page.top) * page.row_size() + x / 8 == start + at
-  }
 }

@@ -60,8 +60,6 @@ pub proof fn prices_avoid_line_art(strip: Strip, flip: Flip) {
   spec y = flip.y - strip.ink_top
   claim has_only_dots(strip.ink, flip.x - 16, y - 16, flip.x + 16, y + 16)
   claim strip.top <= flip.y and flip.y - flip.y % cell_side < strip.bottom
-
-  unfold strip.allows(flip)
 }
 
 // Calls visit with the place on the page and the price of each pixel that may be flipped.
@@ -83,8 +81,6 @@ pub simd fn Strip.shading(self) -> List<Shading> {
     invariant every cell in found { is_clear(self, cell) }
 
     for left in 0..@ink.width by cell_side {
-      invariant every cell in found { is_clear(self, cell) }
-
       smoothness = cells.smoothness(left / cell_side, top / cell_side) else continue
       proof unmarked_cells_are_clear(cells, @ink, left, top)
       found.push(Shading { left, top, smoothness })
@@ -158,8 +154,6 @@ inline fn any_ink(art: Bitmap, left: Size, top: Size) -> u64 {
 
   var pixels = u64(0)
   for y in top..min(top + cell_side, art.height) {
-    invariant has_columns(pixels, art, left, top, y)
-
     proof one_more_row(pixels, art, left, top, y)
     pixels |= art.word(left, y)
   }
@@ -186,8 +180,6 @@ inline fn Cells.square(self, left: Int, top: Int, side: Int) -> Contents {
 
   var held = Contents {}
   for row in top..top + side {
-    invariant if not held.has_line_art { is_unmarked(self, left, top, side, row - top) }
-
     for column in left..left + side {
       invariant if not held.has_line_art {
         is_unmarked(self, left, top, side, row - top)

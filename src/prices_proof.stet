@@ -40,11 +40,6 @@ spec fn has_columns(pixels: u64, art: Bitmap, left: Int, top: Int, bottom: Int) 
   }
 }
 
-proof fn either_has_bit(a: u64, b: u64, bit: Int) {
-  require 0 <= bit < 64
-  claim has_bit(a | b, bit) == (has_bit(a, bit) or has_bit(b, bit)) by bits
-}
-
 proof fn one_more_row(pixels: u64, art: Bitmap, left: Size, top: Int, row: Int) {
   require left % 8 == 0, left <= art.width, has_columns(pixels, art, left, top, row)
 
@@ -56,7 +51,6 @@ proof fn one_more_row(pixels: u64, art: Bitmap, left: Size, top: Int, row: Int) 
       if art.is_ink(x, y) { bitmap.has_pixel(more, left, x) }
     }
   } by {
-    either_has_bit(pixels, art.pixels(left, row), 63 - (x - left))
     bitmap.word_has_its_pixels(art, left, x, row)
   }
 }

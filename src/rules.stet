@@ -54,7 +54,6 @@ pub proof fn each_strip_is_cheapest(
   flips_split(flips, top, bottom)
   flips_join(rest, other)
   prove can_label(rest + other, page, label)
-  prove cost_of(rest + other) == cost_of(rest) + cost_of(other)
 }
 
 pub spec fn has_too_little_freedom(page: Picture, label: Label) -> Bool {
@@ -146,7 +145,6 @@ pub proof fn long_strokes_are_line_art(pixels: [(Size, Size)], page: Picture, at
       not patch.is_dot_sized()
     }
   } by {
-    patch_has_whole_stroke(patch, pixels, page, at)
     patch_has_whole_stroke(patch, pixels, page, pixels.size - 1)
   }
 }
@@ -162,7 +160,6 @@ pub proof fn priced_pixels_are_clear(flip: Flip, page: Picture) {
   require page.top == 0, is_priced(flip, page)
   claim is_clear_of_line_art(flip, page)
 
-  unfold is_priced(flip, page)
   prove every strip: Strip {
     if is_strip_of(strip, page) and strip.allows(flip) { is_clear_of_line_art(flip, page) }
   } by {

@@ -8,16 +8,6 @@ spec fn is_near_strip(strip: Strip, y: Int, margin: Int) -> Bool {
   strip.top - margin <= y < strip.top + page_file.strip_height + margin
 }
 
-proof fn context_has_the_ink(strip: Strip, page: Picture, x: Int, y: Int) {
-  require page.top == 0,
-    is_strip_of(strip, page),
-    is_near_strip(strip, y, 32),
-    -1 << 60 < x < 1 << 60
-  claim page.is_ink(x, y) == strip.ink.is_ink(x, y - strip.ink_top)
-
-  unfold page.is_ink(x, y)
-}
-
 proof fn dot_is_whole(patch: Patch, strip: Strip, page: Picture, dot_x: Int, dot_y: Int) {
   require page.top == 0,
     is_strip_of(strip, page),
@@ -31,31 +21,15 @@ proof fn dot_is_whole(patch: Patch, strip: Strip, page: Picture, dot_x: Int, dot
   placed = Patch { ..patch, top: patch.top + strip.ink_top }
   prove every x: Int {
     every y: Int { placed.has(x, y) == patch.has(x, y - strip.ink_top) }
-  } by {
-    unfold placed.has(x, y)
-    unfold patch.has(x, y - strip.ink_top)
   }
 
-  prove placed.has(dot_x, dot_y)
   prove every x: Int {
     every y: Int {
       if placed.has(x, y) { -1 << 60 < y < 1 << 60 }
     }
-  } by {
-    unfold placed.has(x, y)
-  }
-
-  prove placed.is_dot_sized()
-  prove every x in dot_x - 16..=dot_x + 16 {
-    every y in dot_y - 16..=dot_y + 16 {
-      page.is_ink(x, y) == strip.ink.is_ink(x, y - strip.ink_top)
-    }
-  } by {
-    context_has_the_ink(strip, page, x, y)
   }
 
   prove stands_apart(placed, page)
-  unfold is_line_art(page, dot_x, dot_y)
 }
 
 proof fn dots_are_not_line_art(strip: Strip, page: Picture, x: Int, y: Int) {
@@ -65,9 +39,6 @@ proof fn dots_are_not_line_art(strip: Strip, page: Picture, x: Int, y: Int) {
   claim not is_line_art(page, x, y)
 
   if page.is_ink(x, y) {
-    unfold page.is_ink(x, y)
-    context_has_the_ink(strip, page, x, y)
-    unfold dots.is_in_dot(strip.ink, x, y - strip.ink_top)
     prove every patch: Patch {
       if patch.has(x, y - strip.ink_top)
           and patch.is_dot_sized()
@@ -127,14 +98,6 @@ proof fn flips_split(flips: [Flip], top: Int, bottom: Int) {
 
 // What flips do to a picture
 
-proof fn bit_has_one_pixel(flip: Flip, header: Header, x: Size, y: Size) {
-  require x < header.width, y < header.height
-  claim flipping.is_bit_of(flip, header, header.rows_at + y * header.row_size() + x / 8, 7 - x % 8)
-    == (flip.x == x and flip.y == y)
-
-  cases flip.y < y, flip.y > y
-}
-
 proof fn pixel_follows_its_bit(
   after: [u8],
   before: [u8],
@@ -150,20 +113,7 @@ proof fn pixel_follows_its_bit(
     == is_toggled(flips, x, y)
 
   (at, bit) = (header.rows_at + y * header.row_size() + x / 8, 7 - x % 8)
-  prove header.rows_at <= at < before.size
   prove picture_in(after, header).is_ink(x, y) == has_bit(after[at], bit)
-  prove picture_in(before, header).is_ink(x, y) == has_bit(before[at], bit)
-  prove every flip in flips {
-    flipping.is_bit_of(flip, header, at, bit) == (flip.x == x and flip.y == y)
-  } by {
-    bit_has_one_pixel(flip, header, x, y)
-  }
-
-  count_same(
-    flips,
-    flip => flipping.is_bit_of(flip, header, at, bit),
-    flip => flip.x == x and flip.y == y,
-  )
 }
 
 // The sums of the flips that come before (x, y), in reading order.

@@ -57,24 +57,18 @@ pub simd fn Survey.of(strip: Strip) -> Survey {
   var survey = Survey.new()
   cells = strip.shading()
   for done, cell in cells {
+    // Every flip of the earlier cells has been offered, and nothing else has.
     invariant survey.keeps_to(strip) and covers_cells(survey, strip, cells, done)
 
     ink = strip.ink_of(cell)
     for i in 0..prices.cell_side {
       spec y = strip.ink_top + cell.top + i
 
-      invariant survey.keeps_to(strip) and covers_cells(survey, strip, cells, done)
       invariant covers_rows(survey, strip, cell, y)
 
       row = ink.flips_in_row(i)
       prove every other: Flip {
         row.has(other) == (other.y == y and strip.allows_in(cell, other))
-      }
-
-      prove every other: Flip {
-        if row.has(other) { strip.allows(other) }
-      } by {
-        unfold strip.allows(other)
       }
 
       for flip in row {
@@ -136,10 +130,6 @@ pub fn Survey.merge(edit self, other: Survey) {
 
   for done, cheapest in other.cheapest {
     invariant every flip: Flip {
-      if @has(flip) { (old self).has(flip) or other.has(flip) }
-    }
-
-    invariant every flip: Flip {
       @covers(flip) == ((old self).covers(flip) or (group_of(flip) < done and other.covers(flip)))
     }
 
@@ -197,13 +187,11 @@ pub fn Survey.choose(self, wanted: u64) -> List<Flip>? {
     }
   } by {
     stand_ins_will_do(candidates, offers, other)
-    prove trellis.is_solution(candidates, stand_ins(offers, other), wanted)
   }
 
   chosen = try choices
   var flips = List<Flip>()
   for i, is_chosen in chosen {
-    invariant every flip in flips { @has(flip) }
     invariant checks_of(flips) == trellis.sums_of(candidates, chosen, i)
     invariant cost_of(flips) == trellis.cost_of(candidates, chosen, i)
 

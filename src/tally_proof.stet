@@ -39,10 +39,7 @@ proof fn blank_has_no_sums(ring: [u8], count: Int) {
   require 0 <= count <= ring.size, every byte in ring { byte == 0 }
   claim run_sums(0, ring, count) == 0
 
-  if count > 0 {
-    blank_has_no_sums(ring, count - 1)
-    bit_sums_are_linear((count - 1) % ring_size, 0, 0, 8)
-  }
+  if count > 0 { blank_has_no_sums(ring, count - 1) }
 }
 
 proof fn changing_a_byte(before: [u8], after: [u8], place: Int, change: u8, count: Int) {
@@ -88,7 +85,6 @@ proof fn one_more_group(ring: [u8], group: Group) {
     == bit_sums(place, ring[place], bit) ^ if is_odd { group_checks(group) } else { 0 }
   prove groups_sums(ring, group + 1)
     == run_sums(0, ring, place) ^ bit_sums(place, ring[place], bit + 1)
-  regroup(run_sums(0, ring, place), bit_sums(place, ring[place], bit), group_checks(group))
 }
 
 proof fn mask_finds_bit(byte: u8, bit: Int) {
@@ -125,15 +121,12 @@ proof fn pixels_follow_the_ring(picture: Picture, x: Size, y: Size, row: [u8]) {
   claim sums_left_of(picture, x + 1, y)
     == run_sums(start, row, x / 8) ^ bit_sums((start + x / 8) % ring_size, row[x / 8], x % 8 + 1)
 
-  prove group_at(x, y) == 8 * ((start + x / 8) % ring_size) + x % 8
   place = (start + x / 8) % ring_size
   added = if picture.is_ink(x, y) { checks_at(x, y) } else { 0 }
   prove bit_sums(place, row[x / 8], x % 8 + 1) == bit_sums(place, row[x / 8], x % 8) ^ added
   if x > 0 { pixels_follow_the_ring(picture, x - 1, y, row) }
   prove sums_left_of(picture, x, y)
-      == run_sums(start, row, x / 8) ^ bit_sums(place, row[x / 8], x % 8) by {
-    cases x == 0, x % 8 == 0
-  }
+    == run_sums(start, row, x / 8) ^ bit_sums(place, row[x / 8], x % 8)
 
   regroup(run_sums(start, row, x / 8), bit_sums(place, row[x / 8], x % 8), added)
 }
@@ -149,7 +142,6 @@ proof fn row_adds_its_pixels(picture: Picture, y: Size, row: [u8]) {
 
   pixels_follow_the_ring(picture, picture.width - 1, y, row)
   (place, last) = ((start + row.size - 1) % ring_size, row[row.size - 1])
-  prove (picture.width - 1) / 8 == row.size - 1
   padding_adds_nothing(place, last, (picture.width - 1) % 8 + 1, 8)
   bit_sums_are_linear(place, last, last & padding, 8)
   regroup(

@@ -67,8 +67,10 @@ pub fn cheapest_flips(candidates: [Candidate], wanted: u64) -> List<Bool>? {
     invariant window == if i == 0 { 0 } else { candidates[i - 1].column.window }
     invariant decisions.size == i
 
-    // The heart of the proof: each state has its lowest cost so far, and each decision was right.
+    // The heart of the proof: each state has its lowest cost so far.
     invariant is_within(candidates, i, window) and are_least(costs, candidates, i, wanted, window)
+
+    // Each decision was right, which is what lets the path be traced back.
     invariant every j in 0..i { are_best(decisions[j], candidates, j, wanted) }
 
     slide_to(
