@@ -242,6 +242,17 @@ test "two commands at once act as if one ran after the other" with scenarios {
   with_small_page(() => scenarios.check_concurrent(first, second))
 }
 
+test "a page that's saved while a write waits for a slow disk is kept" with scenarios {
+  with_small_page(() => {
+    scenarios.set_disk_fault(:slow(10s))
+    writing = scenarios.start_command("write a --page 1 --revision 2")
+    scenarios.wait(5s)
+    write_file("a", "their page")
+    expect writing.wait_for_exit(1m) == 2
+    expect contents("a") == "their page".bytes
+  })
+}
+
 test "the picture of prices shows each price, and leaves protected pixels as they are"
     with scenarios {
   page = Drawing(53, 560, (x, y) => y == 3 or (y >= 480 and is_tone(x, y)))
