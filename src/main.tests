@@ -1,4 +1,5 @@
 // These tests run the real main on a simulated machine.
+import sim
 import server/scenarios { CommandResult, read_file_bytes, run_command, write_file }
 import ./drawing { Drawing, grain, is_tone, sketch }
 import ./parity
@@ -251,6 +252,27 @@ test "a page that's saved while a write waits for a slow disk is kept" with scen
     expect writing.wait_for_exit(1m) == 2
     expect contents("a") == "their page".bytes
   })
+}
+
+test "another program's save is kept, unless it comes just as the file is replaced" with scenarios {
+  var chances_to_lose = 0, operation = 0, has_ended = false
+  while not has_ended {
+    operation += 1
+    with_small_page(() => {
+      (_, saved) = sim.pause_at_file_operation(
+        operation,
+        1m,
+        () => run_command("write a --page 1 --revision 2"),
+        _ => write_file("a", "their page"),
+      )
+
+      has_ended = saved is none
+      if not has_ended and contents("a") != "their page".bytes { chances_to_lose += 1 }
+    })
+  }
+
+  // No look at the file can cover the rename itself.
+  expect chances_to_lose == 1
 }
 
 test "the picture of prices shows each price, and leaves protected pixels as they are"
