@@ -17,7 +17,7 @@ const strips_at_once = 8
 // Returns the flips that it made, or none if the page has too little freedom.
 pub fn write(path: Path, label: Label) -> List<Flip>? {
   // A page that's refused is left as it was.
-  claim if succeeds and result is none { io.save_with never called }
+  claim if succeeds and result is none { PageFile.save_flipped never called }
   claim never uses files except [
     files.read,
     page_file.open_to_write,

@@ -1,4 +1,6 @@
 // A page's file, which is read and written a strip at a time.
+import file_changes
+import file_details
 import io
 import ./bitmap { Bitmap }
 import ./flipping { flip_rows, is_flipped }
@@ -166,19 +168,34 @@ pub fn PageFile.strip(self, index: Size) -> Strip {
 // Replaces the file with a copy that has these flips, all or nothing. The copy is only kept if it
 // has the expected sums, and nobody else has saved the page meanwhile.
 pub fn PageFile.save_flipped(self, flips: [Flip], expected_sums: u64) {
-  claim never uses files except [files.read, io.save_with]
-  claim before io.save_with(path, _, _) { identical(path, @path) }
+  claim never uses files except [
+    files.read,
+    file_changes.save_by_writer,
+    file_changes.Writer.add,
+    file_changes.Writer.sync,
+    PageFile.sync_name,
+  ]
+
+  claim before file_changes.save_by_writer(path, _, _) { identical(path, @path) }
   claim before PageFile.copy_flipped(_, made, sums, _) { made == flips and sums == expected_sums }
   claim PageFile.copy_flipped.calls.size <= 1
   claim if succeeds {
     PageFile.copy_flipped returned _ and PageFile.is_current returned true
   }
 
-  io.save_with(@path, add => {
-    _ = @copy_flipped(flips, expected_sums, add)
+  // A durable save would wait for the disk after the last look at the old file, and overwrite
+  // whatever was saved during that wait. So this does both of the save's syncs itself.
+  file_changes.save_by_writer(@path, durable: false, out => {
+    _ = @copy_flipped(flips, expected_sums, piece => out.add(piece))
+    out.sync()
     if not @is_current() { fail @file.error(:changed) }
   })
+
+  @sync_name()
 }
+
+// Makes the latest replacement of the file last. Through a link, that's in the file's own folder.
+fn PageFile.sync_name(self) { io.sync_parent(file_details.resolve_link(@path)) }
 
 // Passes the new file's bytes to `add`. For proofs, it returns all that it passed.
 fn PageFile.copy_flipped(
