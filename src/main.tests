@@ -275,6 +275,37 @@ test "another program's save is kept, unless it comes just as the file is replac
   expect chances_to_lose == 1
 }
 
+test "a write that changes nothing never reports on a page that's been saved over" with scenarios {
+  // After the first write, one of these has the label already, and the other is still refused.
+  has_shading = each(false, true)
+  ours = Drawing(64, 600, (x, y) => has_shading and y >= 500 and is_tone(x, y)).file()
+  theirs = Drawing(64, 600, (x, y) => y < 96 and is_tone(x, y)).file()
+  command = "write a --page 1 --revision 2"
+  var operation = 0, has_ended = false
+  while not has_ended {
+    operation += 1
+    with_tool(() => {
+      write_file("a", ours)
+      expect run_command(command).exit_code == if has_shading { 0 } else { 1 }
+      (written, saved) = sim.pause_at_file_operation(
+        operation,
+        1m,
+        () => run_command(command),
+        _ => write_file("a", theirs),
+      )
+
+      // It fails and keeps their page, unless that came early enough to be the one that's labeled.
+      has_ended = saved is none
+      if written.exit_code == 2 {
+        expect contents("a") == theirs
+      } else if not has_ended {
+        expect written.exit_code == 0
+        expect run_command("read a") == CommandResult { stdout: "a: page 1, revision 2\n" }
+      }
+    })
+  }
+}
+
 test "the picture of prices shows each price, and leaves protected pixels as they are"
     with scenarios {
   page = Drawing(53, 560, (x, y) => y == 3 or (y >= 480 and is_tone(x, y)))
