@@ -35,6 +35,11 @@ pub fn write(path: Path, label: Label) -> List<Flip>? {
     PageFile.save_flipped returned _
   }
 
+  // Whatever the answer, it's only given if the file is then found to be the one that was read.
+  claim if succeeds {
+    after plan returned _ { PageFile.is_current returned true }
+  }
+
   claim PageFile.save_flipped.calls.size <= 1
   claim before PageFile.save_flipped(page, flips, sums) {
     sums == label.sums() and every contents: List<u8> {
