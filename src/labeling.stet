@@ -48,11 +48,16 @@ pub fn write(path: Path, label: Label) -> List<Flip>? {
   }
 
   page = page_file.open_to_write(path)
-  flips = try plan(page, label)
+  flips = plan(page, label) else {
+    page.check_current()
+    return none
+  }
+
   if flips.is_empty() {
     // The run that wrote this label may have been stopped before it was safely on the disk.
     io.sync(path)
     io.sync_parent(path)
+    page.check_current()
   } else {
     page.save_flipped(flips, label.sums())
   }

@@ -56,6 +56,13 @@ pub fn open_to_write(path: Path) -> PageFile {
 
 fn PageFile.is_current(self) -> Bool { io.stat(@path) == @as_opened }
 
+// Fails if another program has saved, moved or removed the page since it was opened.
+pub fn PageFile.check_current(self) {
+  claim if succeeds { PageFile.is_current returned true }
+
+  if not @is_current() { fail @file.error(:changed) }
+}
+
 // A header can hold comments of any length, so this reads more of the file until it has it all.
 fn read_header(file: io.File, file_size: Int) -> pbm.Header {
   var size = min(256, file_size)
@@ -188,7 +195,7 @@ pub fn PageFile.save_flipped(self, flips: [Flip], expected_sums: u64) {
   file_changes.save_by_writer(@path, durable: false, out => {
     _ = @copy_flipped(flips, expected_sums, piece => out.add(piece))
     out.sync()
-    if not @is_current() { fail @file.error(:changed) }
+    @check_current()
   })
 
   @sync_name()
