@@ -1,4 +1,5 @@
 // These tests run the real main on a simulated machine.
+import file_details
 import sim
 import server/scenarios { CommandResult, read_file_bytes, run_command, write_file }
 import ./drawing { Drawing, grain, is_tone, sketch }
@@ -231,6 +232,19 @@ fn with_small_page(scene: fn()) {
 
 test "whatever fails, the file is the old page or the labeled one" with scenarios {
   with_small_page(() => scenarios.check_all_or_nothing("write a --page 1 --revision 2"))
+}
+
+test "a label that's written through a link to another folder lasts" with scenarios {
+  file = grain(64, 64, 12, 1).file()
+  scenarios.run(main, autostart: false, files: [("pages/a", file)], () => {
+    scenarios.main_host().edit_disk(disk => {
+      with Fs, Disk, FileInfo, FileControl = edit disk {
+        file_details.make_symlink("pages/a", "link")
+      }
+    })
+
+    scenarios.check_all_or_nothing("write link --page 1 --revision 2")
+  })
 }
 
 test "two commands at once act as if one ran after the other" with scenarios {
