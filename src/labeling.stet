@@ -40,6 +40,9 @@ pub fn write(path: Path, label: Label) -> List<Flip>? {
     after plan returned _ { PageFile.is_current returned true }
   }
 
+  // It only reports a label once the folder that really holds the page has been synced.
+  claim if succeeds and result is not none { PageFile.sync_name returned _ }
+
   claim PageFile.save_flipped.calls.size <= 1
   claim before PageFile.save_flipped(page, flips, sums) {
     sums == label.sums() and every contents: List<u8> {

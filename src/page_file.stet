@@ -187,7 +187,9 @@ pub fn PageFile.save_flipped(self, flips: [Flip], expected_sums: u64) {
   claim before PageFile.copy_flipped(_, made, sums, _) { made == flips and sums == expected_sums }
   claim PageFile.copy_flipped.calls.size <= 1
   claim if succeeds {
-    PageFile.copy_flipped returned _ and PageFile.is_current returned true
+    PageFile.copy_flipped returned _
+      and PageFile.is_current returned true
+      and PageFile.sync_name returned _
   }
 
   // A durable save would wait for the disk after the last look at the old file, and overwrite
