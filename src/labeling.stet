@@ -22,7 +22,7 @@ pub fn write(path: Path, label: Label) -> List<Flip>? {
     files.read,
     page_file.open_to_write,
     io.sync,
-    io.sync_parent,
+    PageFile.sync_name,
     PageFile.save_flipped,
   ]
 
@@ -59,7 +59,7 @@ pub fn write(path: Path, label: Label) -> List<Flip>? {
   if flips.is_empty() {
     // The run that wrote this label may have been stopped before it was safely on the disk.
     io.sync(path)
-    io.sync_parent(path)
+    page.sync_name()
     page.check_current()
   } else {
     page.save_flipped(flips, label.sums())

@@ -204,7 +204,7 @@ pub fn PageFile.save_flipped(self, flips: [Flip], expected_sums: u64) {
 }
 
 // Makes the latest replacement of the file last. Through a link, that's in the file's own folder.
-fn PageFile.sync_name(self) { io.sync_parent(file_details.resolve_link(@path)) }
+pub fn PageFile.sync_name(self) { io.sync_parent(file_details.resolve_link(@path)) }
 
 // Passes the new file's bytes to `add`. For proofs, it returns all that it passed.
 fn PageFile.copy_flipped(
