@@ -42,6 +42,17 @@ test "reading needs only the sums" with scenarios {
   })
 }
 
+test "a size with leading zeros is read, wherever a comment puts it" with scenarios {
+  page = labeled_by_hand(Label { page: 12, revision: 3 })
+  with_tool(() => {
+    // The first read of a header stops after 256 bytes.
+    for length in 240..256 {
+      write_file("a", concat(["P4\n#{"c".repeat(length)}\n0021 0700\n", page.rows()]))
+      expect run_command("read a") == CommandResult { stdout: "a: page 12, revision 3\n" }
+    }
+  })
+}
+
 test "a blank, black or altered page has no label" with scenarios {
   var altered = labeled_by_hand(Label { page: 12, revision: 3 })
   altered.flip(20, 600)
