@@ -32,3 +32,27 @@ test "a header that stops anywhere asks for more" {
   text = "P4 # note\n120 34\n"
   expect read_header(text.bytes[..each(2..text.size)]) fails :cut_short
 }
+
+type Separator = space | line_end | comment
+data Field { before: List<Separator>, zeros: Zeros, number: Side }
+type Zeros = Int where 0 <= it <= 24
+
+fn Separator.spelling(self) -> Str {
+  match self {
+    :space => " "
+    :line_end => "\r\n"
+    :comment => "# 0 x\n"
+  }
+}
+
+fn Field.spelling(self) -> Text {
+  " {@before.map(separator => separator.spelling()).join("")}{"0".repeat(@zeros)}{@number}"
+}
+
+// A file's header is read in pieces, so where a piece ends must never decide the answer.
+test "any header reads back, and asks for more wherever it stops" (width: Field, height: Field) {
+  text = "P4{width.spelling()}{height.spelling()}\n"
+  expect read_header(text)
+    == Header { width: width.number, height: height.number, rows_at: text.size }
+  for size in 2..text.size { expect read_header(text.bytes[..size]) fails :cut_short }
+}
