@@ -59,6 +59,7 @@ fn read_side(bytes: [u8], from: Size) -> (Side, Size) fails Problem {
   var start = separator_end(bytes, from) else fail :bad_size
   while separator_end(bytes, start) is some(next) { start = next }
   end = bytes.skip(start, digits)
+  if end == bytes.size { fail :cut_short }  // More digits may follow.
   number = bytes[start..end].parse_digits(10) else fail :bad_size
   (Side.of(number) else fail :bad_size, end)
 }
