@@ -11,6 +11,9 @@
 - **Which file format?** The spec names none. Pages are raw PBM (`P4`), which is lossless and can be
   read a strip at a time.
 - **How short is the label?** The page number and the revision each run from 0 to 65,535.
+- **Are the known gaps acceptable?** Small marks in tone can be flipped, two flips can together
+  remove a dot, coarse tone is refused, and an edited page can keep its label. REVIEWS.md has these
+  and others under "For the owner to decide", with how often each happens.
 
 ## Rules that must always hold
 1. My line art is never touched: no protected pixel changes, and nor does anything in the file but
@@ -31,6 +34,7 @@
 - `write` replaces the file with a new one, so another hard link keeps the old page. A symbolic link
   is followed. A page has to be a regular file, and not a pipe.
 - If another program saves the page during a `write`, the write fails with 2 and keeps their version.
-  A save in the instant before the file is replaced can't be noticed.
+  That holds even if it had nothing to flip, or would have been refused. A save in the instant
+  between its last check and the rename can't be noticed, and is lost.
 - `read` goes on after a file that fails, and exits with the highest of the files' codes.
 - `prices` won't write over the page that it's drawing.

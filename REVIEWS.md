@@ -11,7 +11,7 @@
 - Odd options, names, links and outputs, headers with comments of 0 to 599 bytes, a save by another
   program at each moment of a write, and each gap that README.md and NOTES.md name.
 
-### Bugs
+### Bugs, all since fixed
 1. **A write can overwrite a page that was saved meanwhile.** Start `write` on the sample page, and
    rename another file over it while the new copy is being flushed to the disk. NOTES.md says that
    the write fails with 2 and keeps their version, except "in the instant" before the replacement.
@@ -45,5 +45,9 @@
   of rows in 1,024 does. So two different pages can both say "revision 1".
 - **`prices a.pbm --out b.pbm` replaces b.pbm, even if that's another page.** It could refuse to
   replace anything but a picture of prices.
+- **A save that lands just as a write renames its copy is still lost.** Of 1,000 saves spread over
+  0.1 s from the start of a write, 2 were lost, down from 61. Swapping the two files and checking the
+  old one afterward would notice those, but needs the right to edit the whole folder, and a way to
+  recover from a crash in between.
 - **Other hard links keep the old label, and revisions add up.** A hundred revisions of a small page
   changed 421 pixels, none of which was protected at first. Neither seems harmful.

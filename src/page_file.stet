@@ -74,7 +74,7 @@ fn read_header(file: io.File, file_size: Int) -> pbm.Header {
       continue
     }
 
-    // After this, no size in the header can ask for more memory than the file has bytes.
+    // After this, the memory that a header's sizes ask for is in proportion to the file's.
     if header.row_at(header.height) > file_size { fail pbm.Problem.cut_short }
     return header
   }
