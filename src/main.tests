@@ -345,6 +345,47 @@ test "the picture of prices shows each price, and leaves protected pixels as the
   })
 }
 
+// A page of 32 by 24 that an earlier release labeled. Its rows end in a run of "@".
+fn labeled_earlier(first_rows: Str, header: Str = "P4\n32 24\n") -> List<u8> {
+  concat([header, first_rows.pad_end(96, '@')])
+}
+
+const page_one = labeled_earlier("BGLMH@AJFLHB@JB@HD@@@H")
+
+fn wont_replace(out: Str) -> CommandResult {
+  failure(2, "{out}: it isn't a picture of prices, so it won't be replaced")
+}
+
+test "prices --out *.pbm leaves both pages as they were" with scenarios {
+  page_two = labeled_earlier("ADLAADCHFCMJLBG@HD")
+  with_tool(() => {
+    write_file("a.pbm", page_one)
+    write_file("b.pbm", page_two)
+    expect run_command("prices --out a.pbm b.pbm") == wont_replace("a.pbm")
+    expect contents("a.pbm") == page_one and contents("b.pbm") == page_two
+    expect run_command("read a.pbm b.pbm")
+      == CommandResult { stdout: "a.pbm: page 1, revision 1\nb.pbm: page 2, revision 1\n" }
+  })
+}
+
+test "prices doesn't replace a scan, a script or a picture without its two lines" with scenarios {
+  with_tool(() => {
+    write_file("a.pbm", page_one)
+    for work in [
+      "P5\n# tonelabel prices, retouched\n2 1\n255\nAB",
+      "P5\r\n# tonelabel prices\r\n2 1\r\n255\nAB",
+      "P5\n# tonelabel prices",
+      "P5\n2 1\n255\nAB",
+      "#!/bin/sh\n",
+      "\n",
+    ] {
+      write_file("scan.pgm", work)
+      expect run_command("prices a.pbm --out scan.pgm") == wont_replace("scan.pgm")
+      expect contents("scan.pgm") == work.bytes
+    }
+  })
+}
+
 test "shading is found in any strip of a tall page" with scenarios {
   set_time_limit(120s)
   patch_top = each(0, 3700, 4200, 4608)
