@@ -77,6 +77,11 @@ fn draw_prices(path: Path, options: Prices) -> u8 {
     }
   }
 
+  // Nor over any other work.
+  claim before io.save_or_print(saved, _) {
+    saved is some(out) and price_map.has_no_work_to_lose(out)
+  }
+
   out = options.out.path()
   if io.is_same_file(out, path) { return io.report(failed, "tonelabel: --out is an input") }
   page = page_file.open(path)

@@ -245,15 +245,16 @@ test "whatever fails, the file is the old page or the labeled one" with scenario
   with_small_page(() => scenarios.check_all_or_nothing("write a --page 1 --revision 2"))
 }
 
+fn make_link(target: Path, at: Path) {
+  scenarios.main_host().edit_disk(disk => {
+    with Fs, Disk, FileInfo, FileControl = edit disk { file_details.make_symlink(target, at) }
+  })
+}
+
 test "a label that's written through a link to another folder lasts" with scenarios {
   file = grain(64, 64, 12, 1).file()
   scenarios.run(main, autostart: false, files: [("pages/a", file)], () => {
-    scenarios.main_host().edit_disk(disk => {
-      with Fs, Disk, FileInfo, FileControl = edit disk {
-        file_details.make_symlink("pages/a", "link")
-      }
-    })
-
+    make_link("pages/a", "link")
     scenarios.check_all_or_nothing("write link --page 1 --revision 2")
   })
 }
@@ -382,6 +383,32 @@ test "prices doesn't replace a scan, a script or a picture without its two lines
       write_file("scan.pgm", work)
       expect run_command("prices a.pbm --out scan.pgm") == wont_replace("scan.pgm")
       expect contents("scan.pgm") == work.bytes
+    }
+  })
+}
+
+const prices_mark = "P5\n# tonelabel prices\n"
+
+// The file starts like a picture of prices for each number of bytes, and then goes its own way.
+test "prices replaces a file just if it's empty or a picture of prices, even through a link" (
+  rest: List<u8>,
+  out_is_link: Bool,
+) with scenarios {
+  out = if out_is_link { "link" } else { "work" }
+  with_tool(() => {
+    write_file("a", Drawing(1, 2, (_, _) => true).file())
+    make_link("work", "link")
+    for size in 0..=prices_mark.size {
+      work = concat([prices_mark.bytes[..size], rest])
+      write_file("work", work)
+      drawn = run_command("prices a --out {out}")
+      if work.is_empty() or work.starts_with(prices_mark) {
+        expect drawn == CommandResult {}
+        expect contents("work") == concat([prices_mark, "1 2\n255\n", [0, 0]])
+      } else {
+        expect drawn == wont_replace(out)
+        expect contents("work") == work
+      }
     }
   })
 }

@@ -23,3 +23,20 @@ pub fn draw(page: PageFile, add: fn([u8]) fails io.Error) {
     add(grays)
   }
 }
+
+// Whether it's a stream, or has been found to be no regular file, or one that's empty or is a
+// picture of prices.
+pub spec fn has_no_work_to_lose(out: Path) -> Bool {
+  is_standard_stream(out)
+    or (any io.stat(path) returned found { identical(path, out) and found?.kind != :file })
+    or every contents: List<u8> {
+      if io.holds(out.display(), contents) {
+        contents.is_empty() or contents.starts_with("P5\n# tonelabel prices\n")
+      }
+    }
+}
+
+// These names are written as streams, and never replaced, even if the shell points one at a file.
+fn is_standard_stream(out: Path) -> Bool {
+  out.display() is "/dev/stdout" | "/dev/fd/1" | "/dev/stderr" | "/dev/fd/2"
+}
