@@ -25,6 +25,8 @@
 5. I never lose a page. Whatever fails, the file is the old page or the labeled one.
 6. A page that was never labeled, or was drawn on since, isn't given a made-up label.
 7. A full page is handled in bounded strips, so a taller page takes no more memory.
+8. A slip in `prices --out` never costs me a page, or any other work. A file that's refused keeps
+   every byte.
 
 ## Other rules that a user would notice
 - Writing the label that a page already has succeeds, with no flips, and leaves the file alone.
@@ -37,4 +39,9 @@
   That holds even if it had nothing to flip, or would have been refused. A save in the instant
   between its last check and the rename can't be noticed, and is lost.
 - `read` goes on after a file that fails, and exits with the highest of the files' codes.
-- `prices` won't write over the page that it's drawing.
+- `prices` says `--out is an input` for the page that it's drawing, under any name. For any other
+  file that it refuses, it says `OUT: it isn't a picture of prices, so it won't be replaced`, or why
+  the file can't be read. An empty file that can't be read is refused too.
+- `--out /dev/stdout` goes wherever the shell sends it, even if that's a file with something in it,
+  as after `>>`. So do /dev/stderr, /dev/fd/1 and /dev/fd/2. Any other name for such a file, even a
+  link to /dev/stdout, is judged by what the file holds.

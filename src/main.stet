@@ -85,6 +85,14 @@ fn draw_prices(path: Path, options: Prices) -> u8 {
   out = options.out.path()
   if io.is_same_file(out, path) { return io.report(failed, "tonelabel: --out is an input") }
   page = page_file.open(path)
+  if not price_map.may_save_to(out) {
+    name = system.unquoted_line(out.display())
+    return io.report(
+      failed,
+      "tonelabel: {name}: it isn't a picture of prices, so it won't be replaced",
+    )
+  }
+
   io.save_or_print(out, add => price_map.draw(page, add))
   done
 }

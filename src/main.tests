@@ -340,7 +340,7 @@ test "the picture of prices shows each price, and leaves protected pixels as the
   with_tool(() => {
     write_file("a", page.file())
     expect run_command("prices a --out b") == CommandResult {}
-    expect contents("b") == concat(["P5\n53 560\n255\n", grays])
+    expect contents("b") == concat(["P5\n# tonelabel prices\n53 560\n255\n", grays])
     expect run_command("prices a --out a") == failure(2, "--out is an input")
     expect contents("a") == page.file()
   })
@@ -385,6 +385,43 @@ test "prices doesn't replace a scan, a script or a picture without its two lines
       expect contents("scan.pgm") == work.bytes
     }
   })
+}
+
+test "prices replaces an empty file, and then its own picture" with scenarios {
+  with_tool(() => {
+    write_file("a.pbm", page_one)
+    write_file("p.pgm", "")
+    for _ in 0..2 {
+      expect run_command("prices a.pbm --out p.pgm") == CommandResult {}
+      expect contents("p.pgm").starts_with("P5\n# tonelabel prices\n32 24\n255\n")
+    }
+  })
+}
+
+fn set_mode(path: Path, mode: Int) {
+  scenarios.main_host().edit_disk(disk => {
+    with Fs, Disk, FileInfo, FileControl = edit disk { file_details.chmod(path, mode) }
+  })
+}
+
+test "prices leaves a file that it may write but can't read" with scenarios {
+  work = each("", "P5\n# tonelabel prices\n", "their page")
+  with_tool(() => {
+    write_file("a", page_one)
+    write_file("b", work)
+    set_mode("b", 0o200)
+    expect run_command("prices a --out b") == failure(2, "b: access is denied")
+    set_mode("b", 0o600)
+    expect contents("b") == work.bytes
+  })
+}
+
+test "whatever fails, prices leaves nothing that its next run would refuse" with scenarios {
+  with_small_page(() => scenarios.check_all_or_nothing("prices a --out b"))
+}
+
+test "two runs of prices at once don't refuse each other's picture" with scenarios {
+  with_small_page(() => scenarios.check_concurrent("prices a --out b", "prices a --out b"))
 }
 
 const prices_mark = "P5\n# tonelabel prices\n"

@@ -5,9 +5,12 @@ import ./page_file { PageFile }
 // A protected pixel keeps its color. Any other is this gray, plus its price.
 const darkest_gray: u8 = 48
 
+// Every picture starts with these lines, which tell it from a file that mustn't be replaced.
+const first_lines = "P5\n# tonelabel prices\n"
+
 pub fn draw(page: PageFile, add: fn([u8]) fails io.Error) {
   width = page.header.width
-  add("P5\n{width} {page.header.height}\n255\n")
+  add("{first_lines}{width} {page.header.height}\n255\n")
   for index in 0..page.strip_count() {
     (top, bottom) = page.strip_rows(index)
     var grays = List.filled(width * (bottom - top), u8(0))
@@ -22,6 +25,16 @@ pub fn draw(page: PageFile, add: fn([u8]) fails io.Error) {
 
     add(grays)
   }
+}
+
+// Whether a picture can go there without destroying anything. Fails if the file can't be read.
+pub fn may_save_to(out: Path) -> Bool {
+  claim if succeeds and result { has_no_work_to_lose(out) }
+
+  if is_standard_stream(out) or io.stat(out)?.kind != :file { return true }
+  var start = List.filled(first_lines.size, u8(0))
+  size = io.open(out).read_at(0, edit start)
+  size == 0 or start[..size] == first_lines.bytes
 }
 
 // Whether it's a stream, or has been found to be no regular file, or one that's empty or is a
