@@ -301,6 +301,62 @@ test "another program's save is kept, unless it comes just as the file is replac
   expect chances_to_lose == 1
 }
 
+// The one thing about a file that a save changes.
+type Sign = size | time | identity
+
+type SaveOutcome = was_labeled | stopped_the_write | lost | came_after
+
+fn save_with_one_sign(path: Path, file: [u8], sign: Sign) {
+  scenarios.main_host().run_function(() => {
+    before = io.open(path).stat()
+    if sign is :identity { io.save(path, file) } else { io.open_to_write(path).write_at(0, file) }
+    time = if sign is :time { system.FileTime.from_seconds(1) } else { before.modified }
+    file_details.set_times(path, time, time)
+
+    after = io.open(path).stat()
+    expect (after.size != before.size) == (sign is :size)
+    expect after.is_same_file(before) == (sign is not :identity)
+  })
+}
+
+test "another program's save is kept, even if only its size, time or identity shows it"
+    with scenarios {
+  // The pixels are the same, so the sums can't give the save away.
+  sign = each(Sign.all)
+  rows = grain(64, 64, 12, 1).rows()
+  ours = concat(["P4 64 64 ", rows, "ours"])
+  theirs = concat(["P4 64 64 ", rows, if sign is :size { "a longer end" } else { "hers" }])
+  var outcomes = List<SaveOutcome>(), operation = 0, has_ended = false
+  while not has_ended {
+    operation += 1
+    scenarios.run(main, autostart: false, files: [("a", ours)], () => {
+      (written, saved) = sim.pause_at_file_operation(
+        operation,
+        1m,
+        () => run_command("write a --page 1 --revision 2"),
+        _ => save_with_one_sign("a", theirs, sign),
+      )
+
+      has_ended = saved is none
+      if has_ended { return }
+      if written.exit_code != 0 {
+        expect written == failure(2, "a: it has changed since it was read")
+        expect contents("a") == theirs
+        outcomes.push(:stopped_the_write)
+      } else if contents("a") == theirs {
+        outcomes.push(:came_after)
+      } else {
+        outcomes.push(if contents("a").ends_with("ours") { :lost } else { :was_labeled })
+      }
+    })
+  }
+
+  // As ever, only a save that comes just as the file is replaced is lost.
+  expect outcomes.count(outcome => outcome is :lost) == 1
+  outcomes.dedup()
+  expect outcomes == [:was_labeled, :stopped_the_write, :lost, :came_after]
+}
+
 test "a write that changes nothing never reports on a page that's been saved over" with scenarios {
   // After the first write, one of these has the label already, and the other is still refused.
   has_shading = each(false, true)

@@ -54,7 +54,19 @@ pub fn open_to_write(path: Path) -> PageFile {
   }
 }
 
-fn PageFile.is_current(self) -> Bool { io.stat(@path) == @as_opened }
+fn PageFile.is_current(self) -> Bool {
+  // Another program's save may show in just one of the size, the time and the identity.
+  claim if succeeds and result {
+    any io.stat(path) returned some(now) {
+      identical(path, @path)
+        and now.size == @as_opened.size
+        and now.modified == @as_opened.modified
+        and (now.device, now.inode) == (@as_opened.device, @as_opened.inode)
+    }
+  }
+
+  io.stat(@path) == @as_opened
+}
 
 // Fails if another program has saved, moved or removed the page since it was opened.
 pub fn PageFile.check_current(self) {
