@@ -43,6 +43,11 @@ pub fn write(path: Path, label: Label) -> List<Flip>? {
   // It only reports a label once the folder that really holds the page has been synced.
   claim if succeeds and result is not none { PageFile.sync_name returned _ }
 
+  // If the page has the label already, the bytes that hold it are synced too.
+  claim if succeeds and result is some(flips) and flips.is_empty() {
+    any io.sync(synced) returned _ { identical(synced, path) }
+  }
+
   claim PageFile.save_flipped.calls.size <= 1
   claim before PageFile.save_flipped(page, flips, sums) {
     sums == label.sums() and every contents: List<u8> {
@@ -57,7 +62,7 @@ pub fn write(path: Path, label: Label) -> List<Flip>? {
   }
 
   if flips.is_empty() {
-    // The run that wrote this label may have been stopped before it was safely on the disk.
+    // The page may not be on the disk yet, if it was just copied in or its write was stopped.
     io.sync(path)
     page.sync_name()
     page.check_current()

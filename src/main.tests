@@ -259,6 +259,22 @@ test "a label that's written through a link to another folder lasts" with scenar
   })
 }
 
+test "a label that's reported for a page that was just copied in lasts" with scenarios {
+  name = each("pages/a", "link")
+  scenarios.run(main, autostart: false, files: [("pages/other", [])], () => {
+    make_link("pages/a", "link")
+    scenarios.main_host().run_function(() => io.save("pages/a", page_one, durable: false))
+    expect run_command("write {name} --page 1 --revision 1")
+      == CommandResult { stdout: "{name}: page 1, revision 1 (0 flips, cost 0)\n" }
+
+    // The power is cut. Each seed loses other writes that weren't synced, and 0 loses them all.
+    seed = each(0..10)
+    scenarios.main_host().edit_disk(disk => disk.restart(seed))
+    expect contents("pages/a") == page_one
+    expect run_command("read pages/a") == CommandResult { stdout: "pages/a: page 1, revision 1\n" }
+  })
+}
+
 test "two commands at once act as if one ran after the other" with scenarios {
   (first, second) = each(
     ("write a --page 1 --revision 2", "write a --page 3 --revision 4"),
