@@ -425,6 +425,13 @@ fn labeled_earlier(first_rows: Str, header: Str = "P4\n32 24\n") -> List<u8> {
 
 const page_one = labeled_earlier("BGLMH@AJFLHB@JB@HD@@@H")
 
+test "a page whose header lines end in a carriage return alone is read" with scenarios {
+  with_tool(() => {
+    write_file("old.pbm", labeled_earlier("DLFDDMJJCDBBDFF@@@@@@H", "P4\r# inked\r32 24\r"))
+    expect run_command("read old.pbm") == CommandResult { stdout: "old.pbm: page 12, revision 3\n" }
+  })
+}
+
 fn wont_replace(out: Str) -> CommandResult {
   failure(2, "{out}: it isn't a picture of prices, so it won't be replaced")
 }

@@ -33,15 +33,21 @@ test "a header that stops anywhere asks for more" {
   expect read_header(text.bytes[..each(2..text.size)]) fails :cut_short
 }
 
-type Separator = space | line_end | comment
+table LineEnd     | spelling: Str {
+  line_feed       | "\n"
+  carriage_return | "\r"
+  both            | "\r\n"
+}
+
+type Separator = space | line_end(LineEnd) | comment(LineEnd)
 data Field { before: List<Separator>, zeros: Zeros, number: Side }
 type Zeros = Int where 0 <= it <= 24
 
-fn Separator.spelling(self) -> Str {
+fn Separator.spelling(self) -> Text {
   match self {
     :space => " "
-    :line_end => "\r\n"
-    :comment => "# 0 x\n"
+    :line_end(end) => end.spelling
+    :comment(end) => "# 0 x{end.spelling}"
   }
 }
 
