@@ -1,19 +1,7 @@
 # Notes
 
 ## Open questions about the spec
-- **What are a strip's parity checks?** If each strip had to spell its own part of the label, a
-  blank margin would get a whole page refused. So every strip feeds the same 64 checks, and the
-  page's sums are the exclusive or of its strips' sums. The search finds the cheapest flips for the
-  whole page. No strip could then make its own sums more cheaply, or the page's total would fall.
-- **What is line art?** The spec gives only the flattened page, so it's judged by shape, and in
-  doubt it's protected. That includes dark tone whose dots have run together, since it looks like
-  cross-hatching. A page that has only such tone is refused.
-- **Which file format?** The spec names none. Pages are raw PBM (`P4`), which is lossless and can be
-  read a strip at a time.
-- **How short is the label?** The page number and the revision each run from 0 to 65,535.
-- **Are the known gaps acceptable?** Small marks in tone can be flipped, two flips can together
-  remove a dot, coarse tone is refused, and an edited page can keep its label. REVIEWS.md has these
-  and others under "For the owner to decide", with how often each happens.
+None.
 
 ## Rules that must always hold
 1. My line art is never touched: no protected pixel changes, and nor does anything in the file but
@@ -29,15 +17,24 @@
    every byte.
 
 ## Other rules that a user would notice
+- All strips feed the same 64 checks, and the page's sums are the exclusive or of its strips' sums.
+  So a blank margin doesn't get a page refused.
+- Line art is judged by shape, and in doubt it's protected.
+- Pages are raw PBM (`P4`). A header's line or comment may end in a line feed or a carriage return.
+- The page number and the revision each run from 0 to 65,535.
+- These limits are accepted, and README.md has to go on stating them: small marks in tone can be
+  flipped, two flips together can change a dot, coarse or dark tone is refused, an edited page can
+  keep its label, and a save in the instant of the rename is lost.
 - Writing the label that a page already has succeeds, with no flips, and leaves the file alone.
+  Like any label that's reported, it then survives a power cut.
 - A new label doesn't undo the old one's flips, so each revision adds a few more.
 - The file's comments, the padding of its rows and any bytes after the picture are kept, and aren't
   part of the sums. If a file holds several pictures, the first is the page.
 - `write` replaces the file with a new one, so another hard link keeps the old page. A symbolic link
   is followed. A page has to be a regular file, and not a pipe.
 - If another program saves the page during a `write`, the write fails with 2 and keeps their version.
-  That holds even if it had nothing to flip, or would have been refused. A save in the instant
-  between its last check and the rename can't be noticed, and is lost.
+  That holds even if it had nothing to flip, or would have been refused, and if the save changed only
+  one of the file's size, time and identity.
 - `read` goes on after a file that fails, and exits with the highest of the files' codes.
 - `prices` says `--out is an input` for the page that it's drawing, under any name. For any other
   file that it refuses, it says `OUT: it isn't a picture of prices, so it won't be replaced`, or why

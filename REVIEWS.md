@@ -27,7 +27,9 @@
    letters, and `\n0800 0800\n`. With 244 or 246 letters the page is read, and so it should be here.
    The program said that "its width and height have to be numbers from 1 to 2,147,483,647".
 
-### For the owner to decide
+### Findings that the owner has since decided
+`prices` now refuses to replace other files. The rest are accepted as limits.
+
 - **Small marks that mean something can count as shading, and then attract the flips.** An 11-pixel
   pupil in a white clearing 48 pixels across, inside regular tone, was changed by all of 50 writes,
   by about 5 pixels each. The dots along a white stroke through tone took 39% of the flips. A page
