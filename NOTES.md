@@ -12,9 +12,16 @@ None.
    page is left as it was.
 5. I never lose a page. Whatever fails, the file is the old page or the labeled one.
 6. A page that was never labeled, or was drawn on since, isn't given a made-up label.
-7. A full page is handled in bounded strips, so a taller page takes no more memory.
+7. A full page is handled in bounded strips, so a taller page takes no more memory, even when copies
+   are compared.
 8. A slip in `prices --out` never costs me a page, or any other work. A file that's refused keeps
    every byte.
+9. `restore` never loses, replaces or alters a file, even if a `write`, another `restore` or another
+   program is saving into the folder. After a failure, a kill or a power cut, every page is still
+   there, and running it again finishes the job.
+10. Once a `restore` has finished, each name that it gave is true to the file's label, and no final has
+    a newer or differing rival. A reported rename survives a power cut, and a second run renames
+    nothing. The one exception is a page that's saved during the run.
 
 ## Other rules that a user would notice
 - All strips feed the same 64 checks, and the page's sums are the exclusive or of its strips' sums.
@@ -42,3 +49,14 @@ None.
 - `--out /dev/stdout` goes wherever the shell sends it, even if that's a file with something in it,
   as after `>>`. So do /dev/stderr, /dev/fd/1 and /dev/fd/2. Any other name for such a file, even a
   link to /dev/stdout, is judged by what the file holds.
+- `restore` waits for another `restore` of the folder, and for a `write` of a page that it's about to
+  rename. If it finds that a page has been saved since it was read, it stops with 2.
+- A `restore` that stops at a rename lists the files that have reached their new names, and no pages.
+- A file whose name is needed before its own turn waits under a name like `p002.pbm.moving-1.pbm`.
+  That's never reported. A run that's stopped can leave it there, and the next run renames it.
+- A spare's name counts as its own only if it's spelled exactly, in small letters. Its count may be
+  of any size.
+- On a disk that ignores capitals, `P012.PBM` takes up the name `p012.pbm`. So it's renamed if it's
+  labeled, and is in the way if it isn't.
+- With `--pages N`, a folder that has no labeled file still has pages 1 to N listed as missing.
+- `--dry-run` doesn't foresee that a rename would fail, as in a folder that can't be written.
