@@ -152,6 +152,28 @@ pub fn PageFile.sums(self) -> u64 {
   tally.sums()
 }
 
+// Whether two pages have the same width, height and pixels, whatever else is in their files.
+pub fn PageFile.has_same_picture(self, other: PageFile) -> Bool {
+  if (@header.width, @header.height) != (other.header.width, other.header.height) { return false }
+  for index in 0..@strip_count() {
+    (top, bottom) = @strip_rows(index)
+    if @pixels(top, bottom) != other.pixels(top, bottom) { return false }
+  }
+
+  true
+}
+
+// Like `rows`, but with the padding cleared.
+fn PageFile.pixels(self, top: Size, bottom: Size) -> List<u8> {
+  var rows = @rows(top, bottom)
+  row_size = @header.row_size()
+  for y in 0..bottom - top {
+    rows[(y + 1) * row_size - 1] &= u8(0xff) <<% (8 * row_size - @header.width)
+  }
+
+  rows
+}
+
 // Whether it's one of the page's strips, with all its context.
 pub spec fn is_strip_of(strip: Strip, page: Picture) -> Bool {
   strip.top % strip_height == 0
