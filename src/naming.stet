@@ -1,0 +1,86 @@
+// Decides what a folder's labeled files should be called. It never looks at the disk.
+import ./label { Label }
+
+// A labeled file. Lists of these are in order, by the bytes of their names.
+pub data Labeled { name: Text, label: Label }
+
+pub type Outcome = final(name: Text) | copies_differ | in_the_way
+
+// A page's highest revision, and which file is its final or why none is.
+pub data Page { label: Label, outcome: Outcome }
+
+pub data Rename { from: Text, to: Text }
+
+pub fn final_name(page: u16) -> Text { "p{page.zero_pad(3)}.pbm" }
+
+fn spare_prefix(label: Label) -> Text { "p{label.page.zero_pad(3)}-r{label.revision}-" }
+
+fn spare_name(label: Label, count: Int) -> Text { "{spare_prefix(label)}{count}.pbm" }
+
+// The count isn't parsed, since it may be of any size.
+fn Labeled.has_spare_name(self) -> Bool {
+  count = @name.strip_prefix(spare_prefix(@label))?.strip_suffix(".pbm") else return false
+  count.get(0) is some('1'..='9') and count.bytes.all(byte => byte.is_digit())
+}
+
+// Returns the pages from the lowest to the highest. `others` has the names that belong to anything
+// but a labeled file, and `are_alike` says whether two files have the same picture.
+pub fn judge_pages<E>(
+  files: [Labeled],
+  others: Set<Text>,
+  are_alike: fn(Str, Str) -> Bool fails E,
+) -> List<Page> {
+  var pages = List<Page>()
+  for _, versions in files.group_by(file => file.label.page) {
+    pages.push(judge_page(versions, others, are_alike))
+  }
+
+  pages.sorted_by(page => page.label.page)
+}
+
+fn judge_page<E>(
+  versions: [Labeled],
+  others: Set<Text>,
+  are_alike: fn(Str, Str) -> Bool fails E,
+) -> Page {
+  label = (versions.max_by(file => file.label.revision) else panic("a page has a file")).label
+  name = final_name(label.page)
+  copies = versions.filter(file => file.label == label)
+  chosen = copies.first_where(file => file.name == name) else copies[0]
+  for file in copies {
+    if file.name != chosen.name and not are_alike(chosen.name, file.name) {
+      return Page { label, outcome: :copies_differ }
+    }
+  }
+
+  Page { label, outcome: if others.has(name) { :in_the_way } else { :final(chosen.name) } }
+}
+
+// Returns the finals' renames, and then the spares'.
+pub fn renames(files: [Labeled], pages: [Page], others: Set<Text>) -> List<Rename> {
+  var planned = List<Rename>(), finals = Set<Text>()
+  for page in pages {
+    :final(from) = page.outcome else continue
+    finals.add(from)
+    to = final_name(page.label.page)
+    if from != to { planned.push(Rename { from, to }) }
+  }
+
+  spares = files.filter(file => not finals.has(file.name))
+  kept = Set.of(spares.filter(file => file.has_spare_name()).map(file => file.name))
+  var counts = Map<Label, Int>()
+  for file in spares {
+    if kept.has(file.name) { continue }
+    edit count = counts.get_or_insert(file.label, 0)
+    loop {
+      count += 1
+      to = spare_name(file.label, count)
+      if not kept.has(to) and not others.has(to) {
+        planned.push(Rename { from: file.name, to })
+        break
+      }
+    }
+  }
+
+  planned
+}

@@ -1,0 +1,42 @@
+import ./plain_names { Item, random_folder }
+
+fn renames_of(items: [Item]) -> List<Rename> {
+  files = items.filter_map(item => Labeled { name: item.name, label: try item.label })
+  others = Set.of(items.filter(item => item.label is none).map(item => item.name))
+  pictures = Map.of(items, item => (item.name, item.picture))
+  renames(files, judge_pages(files, others, (a, b) => pictures[a] == pictures[b]), others)
+}
+
+test "the names are those of the plain rules, and a second run renames nothing" (seed: u32) {
+  items = random_folder(seed)
+  restored = plain_names.restored(items)
+  var expected = List<Rename>()
+  for i, item in items {
+    if item.name != restored[i].name {
+      expected.push(Rename { from: item.name, to: restored[i].name })
+    }
+  }
+
+  expect renames_of(items).sorted_by(rename => rename.from) == expected
+  expect renames_of(restored.sorted_by(item => item.name)).is_empty()
+}
+
+fn is_own_name(name: Str) -> Bool {
+  Labeled { name, label: Label { page: 12, revision: 3 } }.has_spare_name()
+}
+
+test "a spare's name is its own only if it's spelled exactly, with a count of any size" {
+  expect is_own_name("p012-r3-{each("1", "10", "9".repeat(40))}.pbm")
+  for count in ["", "0", "01", "+1", "-1", "1 ", "1x", "1.pbm"] {
+    expect not is_own_name("p012-r3-{count}.pbm")
+  }
+
+  for name in [
+    "p12-r3-1.pbm", "p0012-r3-1.pbm", "p012-r03-1.pbm", "P012-r3-1.pbm", "p012-r3-1.PBM",
+  ] {
+    expect not is_own_name(name)
+  }
+}
+
+expect final_name(0) == "p000.pbm" and final_name(65_535) == "p65535.pbm"
+expect spare_name(Label { page: 1000, revision: 0 }, 10) == "p1000-r0-10.pbm"
