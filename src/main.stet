@@ -3,8 +3,11 @@ import cli
 import io
 import printf
 import system
+import ./chapter { Chapter }
+import ./contents { Contents }
 import ./label { Label }
 import ./labeling
+import ./naming { Rename }
 import ./page_file { NotAPage }
 import ./price_map
 import ./rules
@@ -18,14 +21,16 @@ claim before page_file.PageFile.save_flipped(page, flips, _) {
   }
 }
 
-// There's no other way to change a file, except that `prices` saves its picture.
-claim never uses files except [files.read, labeling.write, draw_prices]
+// There's no other way to change a file, except that `prices` saves its picture, and `restore`
+// renames pages.
+claim never uses files except [files.read, labeling.write, draw_prices, restore]
 
 // Hides a manga page's number and revision in its screentone. Pages are raw PBM (P4) files.
 type Command =
-  | write(file: cli.File, Write)    // hide a label in a page, in place
-  | read(files: Files)              // print each page's label
-  | prices(file: cli.File, Prices)  // draw what's protected, and what each flip would cost
+  | write(file: cli.File, Write)        // hide a label in a page, in place
+  | read(files: Files)                  // print each page's label
+  | prices(file: cli.File, Prices)      // draw what's protected, and what each flip would cost
+  | restore(folder: cli.File, Restore)  // name a folder's pages for their labels
 
 data Write {
   page: u16,      // the page's number
@@ -36,13 +41,21 @@ data Prices {
   out: cli.File,  // the PGM picture to make
 }
 
+data Restore {
+  pages: PageCount?,  // expect pages 1 to N
+  dry_run: Bool,      // print the report, but change nothing
+}
+
+type PageCount = Int where 1 <= it <= 65_535
 type Files = List<cli.File> where it.size > 0
 
 Command is cli.Cli
 Write is cli.Cli
 Prices is cli.Cli
+Restore is cli.Cli { pages as "--pages N" }
 
 // The exit codes. A page is turned down if it's a sound file that has no label, or can't take one.
+// A folder is turned down if it has such a page, or lacks a final.
 const done: u8 = 0
 const turned_down: u8 = 1
 const failed: u8 = 2
@@ -58,13 +71,13 @@ fn write_label(path: Path, options: Write) -> u8 {
 }
 
 fn read_label(path: Path) -> u8 {
-  label = Label.from_sums(page_file.open(path).sums()) else return io.report(
-    turned_down,
-    "tonelabel: {path}: no label, or the picture has been altered",
-  )
-
+  label = Label.from_sums(page_file.open(path).sums()) else return report_no_label(path)
   print_about(path, "{label}")
   done
+}
+
+fn report_no_label(path: Path) -> u8 {
+  io.report(turned_down, "tonelabel: {path}: no label, or the picture has been altered")
 }
 
 fn draw_prices(path: Path, options: Prices) -> u8 {
@@ -97,6 +110,48 @@ fn draw_prices(path: Path, options: Prices) -> u8 {
   done
 }
 
+fn restore(path: Path, options: Restore) -> u8 {
+  var folder = chapter.open(path)
+  worst = read_labels(edit folder, path)
+  (pages, renames) = folder.plan()
+  if options.dry_run { print_renames(renames) } else { rename_and_print(folder, renames) }
+
+  contents = Contents.of(pages, options.pages)
+  for line in contents.lines { Console.print(line) }
+  max(worst, if contents.is_complete { done } else { turned_down })
+}
+
+fn read_labels(edit folder: Chapter, path: Path) -> u8 {
+  var worst = done
+  for name in copy folder.names {
+    code = reporting(() => {
+      if folder.read(name) is :unlabeled { report_no_label(folder.path(name)) } else { done }
+    })
+
+    worst = max(worst, code)
+  }
+
+  if not folder.labeled.is_empty() { return worst }
+  name = system.unquoted_line(path.display())
+  max(worst, io.report(turned_down, "tonelabel: {name}: no labeled pages"))
+}
+
+fn rename_and_print(folder: Chapter, renames: [Rename]) {
+  var made = List<Rename>()
+  folder.rename(renames, edit made) catch e {
+    print_renames(made)
+    fail e
+  }
+
+  print_renames(made)
+}
+
+fn print_renames(renames: [Rename]) {
+  for rename in renames.sorted_by(rename => system.raw_name_bytes(rename.from)) {
+    Console.print("{printf.replace_control_chars(rename.from)} -> {rename.to}")
+  }
+}
+
 // A file's name comes from other people, so it mustn't be able to forge a line.
 fn print_about(path: Path, news: Str) {
   Console.print("{printf.replace_control_chars("{path}")}: {news}")
@@ -118,6 +173,7 @@ fn main() -> u8 {
   match command {
     :write(file, options) => reporting(() => write_label(file.path(), options))
     :prices(file, options) => reporting(() => draw_prices(file.path(), options))
+    :restore(folder, options) => reporting(() => restore(folder.path(), options))
     :read(files) => {
       var worst = done
       for file in files { worst = max(worst, reporting(() => read_label(file.path()))) }

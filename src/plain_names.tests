@@ -62,7 +62,9 @@ pub fn restored(items: [Item]) -> List<Item> {
   }
 
   for i in 0..items.size {
-    if ends[i] is none { ends[i] = spare_names[i].filter(name => not ends.has(name))[0] }
+    if ends[i] is none {
+      ends[i] = spare_names[i].filter(name => not ends.has(name))[0]
+    }
   }
 
   List.filled_by(items.size, i => Item { ..items[i], name: ends[i] else panic("it was named") })
