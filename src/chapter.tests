@@ -14,6 +14,7 @@ const p1_r1 = page("BGLMH@AJFLHB@JB@HD@@@H")
 const p1_r9 = page("FFOHBKCDDLOJEFBAH@@@@H")
 const p1_r10 = page("BALANGCFNHMJHJEA@@@@@H")
 const p2_r1 = page("ADLAADCHFCMJLBG@HD")
+const p3_r1 = page("FAK@OBC@OAGHDFBA@D@@@H@@@H")
 const p5_r4 = page("GHBI@BHLMHMJLBA@HD")
 const unlabeled = page("")
 
@@ -75,6 +76,48 @@ test "the newest revisions become the finals, and all else is passed over" with 
         ("notes.txt", notes),
         ("._new.pbm", "junk"),
       ])
+    },
+  )
+}
+
+test "names that are in a ring or are swapped are put right" with scenarios {
+  with_folder(
+    [
+      ("p001.pbm", p2_r1),
+      ("p002.pbm", p3_r1),
+      ("p003.pbm", p1_r1),
+      ("p007.pbm", page("BDDMIFBHDAJB@JBAH")),
+      ("p007-r1-1.pbm", page("FCGDEJBJNEHBMFEA")),
+    ],
+    () => {
+      expect restore("ch --pages 8") == CommandResult {
+        exit_code: 1,
+        stdout: lines([
+          "p001.pbm -> p002.pbm",
+          "p002.pbm -> p003.pbm",
+          "p003.pbm -> p001.pbm",
+          "p007-r1-1.pbm -> p007.pbm",
+          "p007.pbm -> p007-r1-1.pbm",
+          "page 1: revision 1",
+          "page 2: revision 1",
+          "page 3: revision 1",
+          "pages 4 to 6: missing",
+          "page 7: revision 2",
+          "page 8: missing",
+        ]),
+      }
+
+      expect files().size == 5
+      expect run_command("read ch/p001.pbm ch/p002.pbm ch/p003.pbm ch/p007.pbm ch/p007-r1-1.pbm")
+        == CommandResult {
+          stdout: lines([
+            "ch/p001.pbm: page 1, revision 1",
+            "ch/p002.pbm: page 2, revision 1",
+            "ch/p003.pbm: page 3, revision 1",
+            "ch/p007.pbm: page 7, revision 2",
+            "ch/p007-r1-1.pbm: page 7, revision 1",
+          ]),
+        }
     },
   )
 }

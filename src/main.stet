@@ -55,7 +55,7 @@ Prices is cli.Cli
 Restore is cli.Cli { pages as "--pages N" }
 
 // The exit codes. A page is turned down if it's a sound file that has no label, or can't take one.
-// A folder is turned down if it has such a page, or lacks a final.
+// A folder is turned down if a page has no label or no final, or is missing.
 const done: u8 = 0
 const turned_down: u8 = 1
 const failed: u8 = 2

@@ -84,3 +84,37 @@ pub fn renames(files: [Labeled], pages: [Page], others: Set<Text>) -> List<Renam
 
   planned
 }
+
+// One rename on the disk. It takes the file that was first called `file` from one name to another.
+pub data Move { file: Text, from: Text, to: Text, is_last: Bool }
+
+// Makes the renames in order, so that each move is to a free name. A file that has the name steps
+// aside until its own turn. `names` has all those in the folder.
+//
+// If a run stops after any move, the next one gives the files the same names that this one would
+// have. That's why finals come first, and why a waiting file's name is a page's, and sorts where
+// its old one did. (Only a name that begins with the whole of that one could come between them.)
+pub fn moves(planned: [Rename], names: Set<Text>) -> List<Move> {
+  var all = List<Move>(), moved = Map<Text, Text>()
+  for rename in planned {
+    holder = rename.to
+    if names.has(holder) and not moved.has(holder) {
+      moved[holder] = waiting_name(holder, names)
+      all.push(Move { file: holder, from: holder, to: moved[holder], is_last: false })
+    }
+
+    from = moved.put(rename.from, rename.to) else rename.from
+    all.push(Move { file: rename.from, from, to: rename.to, is_last: true })
+  }
+
+  all
+}
+
+fn waiting_name(old_name: Str, names: Set<Text>) -> Text {
+  var count = 1
+  loop {
+    name = "{old_name}.moving-{count}.pbm"
+    if not names.has(name) { return name }
+    count += 1
+  }
+}

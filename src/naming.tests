@@ -40,3 +40,25 @@ test "a spare's name is its own only if it's spelled exactly, with a count of an
 
 expect final_name(0) == "p000.pbm" and final_name(65_535) == "p65535.pbm"
 expect spare_name(Label { page: 1000, revision: 0 }, 10) == "p1000-r0-10.pbm"
+
+test "each move is to a free name, and a run that stops anywhere ends the same" (seed: u32) {
+  start = random_folder(seed)
+
+  // These are kept in their first order, so that a file is known by its place.
+  var items = copy start
+  for move in moves(renames_of(start), Set.of(start.map(item => item.name))) {
+    expect not items.any(item => item.name == move.to)
+    at = start.find_where(item => item.name == move.file) else panic("no such file")
+    expect items[at].name == move.from and items[at].label is not none
+    items[at].name = move.to
+
+    rest = Map.of(renames_of(items.sorted_by(item => item.name)), next => (next.from, next.to))
+    expect move.is_last == not rest.has(move.to)
+    expect items.map(item => Item { ..item, name: rest.get(item.name) else item.name })
+      == plain_names.restored(start)
+  }
+
+  expect items == plain_names.restored(start)
+}
+
+expect waiting_name("p001.pbm", Set.of(["p001.pbm.moving-1.pbm"])) == "p001.pbm.moving-2.pbm"
