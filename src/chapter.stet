@@ -46,6 +46,8 @@ pub fn Chapter.plan(self) -> (List<Page>, List<Rename>) {
 
 // Adds each rename to `made` once it's on the disk, and stops at the first that fails.
 pub fn Chapter.rename(self, renames: [Rename], edit made: List<Rename>) {
+  // A run that was killed may have left a rename that isn't on the disk, and this one builds on it.
+  io.sync(@folder)
   for move in naming.moves(renames, Set.of(@names)) {
     io.rename_new(@path(move.from), @path(move.to))
     if move.is_last { made.push(Rename { from: move.file, to: move.to }) }

@@ -1,5 +1,6 @@
 // These tests run `restore`, by the real main, on a simulated machine. The folder is always ch.
 import file_details
+import sim
 import server/scenarios { CommandResult, run_command, write_file }
 import ./main as tool
 
@@ -227,5 +228,113 @@ test "a wrong option or a folder that can't be listed is refused" with scenarios
       == CommandResult { exit_code: 2, stderr: "tonelabel: x: no such file or folder\n" }
     expect restore("ch/a.pbm") is CommandResult { exit_code: 2, stdout: "", .. }
     expect_files([("a.pbm", p1_r1)])
+  })
+}
+
+// Two pages have each other's names, and one of them has a copy that comes after it.
+const p2_r1_again = page("ADLAADCHFCMJLBG@HD", "P4 # again\n32 24\n")
+
+const tangle: Files =
+  Map.of_pairs([("p001.pbm", p2_r1), ("p002.pbm", p1_r1), ("z.pbm", p2_r1_again)])
+
+const untangled: Files =
+  Map.of_pairs([("p001.pbm", p1_r1), ("p002.pbm", p2_r1), ("p002-r1-1.pbm", p2_r1_again)])
+
+fn with_tangle(scene: fn()) {
+  with_folder(tangle.map((name, bytes) => (name[..], bytes[..])), scene)
+}
+
+// Each seed loses other changes that weren't synced, and 0 loses them all.
+fn cut_power(seed: Int) { scenarios.main_host().edit_disk(disk => disk.restart(seed)) }
+
+fn expect_reported_renames(report: Str) {
+  for line in report.lines() {
+    (from, some(to)) = line.cut_text(" -> ") else continue
+    expect files().get(to) == tangle[from]
+  }
+}
+
+test "whatever fails, no page is lost, what's reported lasts, and another run finishes the job"
+    with scenarios {
+  set_time_limit(120s)
+  with_tangle(() => {
+    first = simulate(() => run_command("restore ch"))
+    cut_power(Sim.below(4))
+    expect files().values().sorted() == tangle.values().sorted()
+    expect_reported_renames(first.stdout)
+    if first.exit_code == 0 { expect files() == untangled }
+
+    // A run that can't read a file goes on without it, which changes what page 2's copies get.
+    var expected = copy untangled
+    if files().get("p002.pbm") == p2_r1_again {
+      expect first.stderr.starts_with("tonelabel: ch/p001.pbm: ")
+      (expected["p002.pbm"], expected["p002-r1-1.pbm"]) = (p2_r1_again, p2_r1)
+    } else if files().has("p002-r1-2.pbm") {
+      expect first.stderr.starts_with("tonelabel: ch/p002.pbm: ")
+      expected.swap_remove("p002-r1-1.pbm")
+      expected["p002-r1-2.pbm"] = p2_r1_again
+    }
+
+    expect run_command("restore ch").exit_code == 0
+    cut_power(0)
+    expect files() == expected
+  })
+}
+
+test "a run that follows a kill at any point finishes the job, and that lasts" with scenarios {
+  set_time_limit(120s)
+  var operation = 0, has_ended = false
+  while not has_ended {
+    operation += 1
+    for seed in 0..4 {
+      with_tangle(() => {
+        (_, killed) =
+          sim.pause_at_file_operation(operation, 1m, () => run_command("restore ch"), sim.kill)
+        has_ended = killed is none
+
+        // The killed run's last rename may not be on the disk, and this run builds on it.
+        expect run_command("restore ch").exit_code == 0
+        cut_power(seed)
+        expect files() == untangled
+      })
+    }
+  }
+}
+
+test "a power cut loses no page, even if a killed run freed a name and never synced that"
+    with scenarios {
+  with_tangle(() => {
+    scenarios.main_host().run_function(() => {
+      io.rename_new("ch/p001.pbm", "ch/p001.pbm.moving-1.pbm", durable: false)
+    })
+
+    _ = simulate(only: [:power_loss], () => run_command("restore ch"))
+    expect files().values().sorted() == tangle.values().sorted()
+  })
+}
+
+test "a failed rename stops the run, and just those before it are reported" with scenarios {
+  with_folder([("a.pbm", p1_r1), ("b.pbm", p2_r1), ("c.pbm", p3_r1)], () => {
+    scenarios.main_host().edit_disk(disk => { disk.denied = ["ch/p002.pbm"] })
+    expect run_command("restore ch") == CommandResult {
+      exit_code: 2,
+      stdout: "a.pbm -> p001.pbm\n",
+      stderr: "tonelabel: ch/b.pbm: access is denied\n",
+    }
+
+    expect_files([("p001.pbm", p1_r1), ("b.pbm", p2_r1), ("c.pbm", p3_r1)])
+  })
+}
+
+test "it works on a disk that can't sync a folder, or can't refuse to replace a file"
+    with scenarios {
+  with_tangle(() => {
+    can_sync_folders = each(false, true)
+    scenarios.main_host().edit_disk(disk => {
+      (disk.can_sync_folders, disk.supports_new_renames) = (can_sync_folders, not can_sync_folders)
+    })
+
+    expect restore().exit_code == 0
+    expect files() == untangled
   })
 }
