@@ -3,19 +3,29 @@ import io
 import system
 import ./label { Label }
 import ./naming { Labeled, Page, Rename }
-import ./page_file
+import ./page_file { PageFile }
 
 pub type Chapter {
   folder: Path,
+  lock: io.Lock,
   pub readonly names: List<Text>,  // all that look like a page's, in order
   pub readonly labeled: List<Labeled> = [],
+  as_read: Map<Text, io.Stat> = Map(),  // for each labeled file
 }
 
-pub fn open(folder: Path) -> Chapter {
+// Waits until no other run is renaming the folder's files, and keeps them waiting until it's
+// dropped.
+pub fn open(folder: Path, is_dry_run: Bool) -> Chapter {
+  lock = if is_dry_run {
+    io.Folder.open_to_read(folder).lock(shared: true)
+  } else {
+    io.Folder.open_to_edit(folder).lock()
+  }
+
   names = io.list_names(folder).filter(name => is_page_name(name))
 
   // A name that isn't UTF-8 sorts differently as text.
-  Chapter { folder, names: names.sorted_by(name => system.raw_name_bytes(name)) }
+  Chapter { folder, lock, names: names.sorted_by(name => system.raw_name_bytes(name)) }
 }
 
 fn is_page_name(name: Str) -> Bool {
@@ -30,15 +40,24 @@ pub type Found = labeled | unlabeled | not_a_file
 pub fn Chapter.read(edit self, name: Str) -> Found {
   path = @path(name)
   if io.stat_no_follow(path) is some(stat) and stat.kind is not :file { return :not_a_file }
-  label = Label.from_sums(page_file.open(path).sums()) else return :unlabeled
+  page = page_file.open(path)
+  label = Label.from_sums(page.sums()) else return :unlabeled
+  @as_read[name] = page.as_opened
   @labeled.push(Labeled { name, label })
   :labeled
+}
+
+// Opens a labeled file under the name that it has now. Fails if it's been saved since it was read.
+fn Chapter.reopen(self, file: Str, name: Str) -> PageFile {
+  page = page_file.open(@path(name))
+  if page.as_opened != @as_read[file] { fail io.error(@path(name), :changed) }
+  page
 }
 
 pub fn Chapter.plan(self) -> (List<Page>, List<Rename>) {
   others = Set.of(@names).difference(Set.of(@labeled.map(file => file.name)))
   pages = naming.judge_pages(@labeled, others, (first, second) => {
-    page_file.open(@path(first)).has_same_picture(page_file.open(@path(second)))
+    @reopen(first, first).has_same_picture(@reopen(second, second))
   })
 
   (pages, naming.renames(@labeled, pages, others))
@@ -49,7 +68,7 @@ pub fn Chapter.rename(self, renames: [Rename], edit made: List<Rename>) {
   // A run that was killed may have left a rename that isn't on the disk, and this one builds on it.
   io.sync(@folder)
   for move in naming.moves(renames, Set.of(@names)) {
-    io.rename_new(@path(move.from), @path(move.to))
+    @reopen(move.file, move.from).rename(@path(move.to))
     if move.is_last { made.push(Rename { from: move.file, to: move.to }) }
   }
 }

@@ -2,6 +2,7 @@
 import file_details
 import sim
 import server/scenarios { CommandResult, run_command, write_file }
+import ./drawing { grain }
 import ./main as tool
 
 type Files = Map<Text, List<u8>>
@@ -337,4 +338,86 @@ test "it works on a disk that can't sync a folder, or can't refuse to replace a 
     expect restore().exit_code == 0
     expect files() == untangled
   })
+}
+
+test "two runs at once act as if one ran after the other" with scenarios {
+  (first, second) = each(("", ""), ("", "--dry-run"), ("--dry-run", ""))
+  with_tangle(() => scenarios.check_concurrent("restore ch {first}", "restore ch {second}"))
+}
+
+test "a write and a restore at once never cost a page, whichever is held up" with scenarios {
+  set_time_limit(120s)
+  var shaded = List<u8>()
+  with_folder([("a", grain(64, 64, 12, 1).file())], () => {
+    expect run_command("write ch/a --page 2 --revision 1").exit_code == 0
+    shaded = files()["a"]
+  })
+
+  // The write's file is about to give its name to page 1, which has too little shading to change.
+  commands = ["write ch/p001.pbm --page 2 --revision 2", "restore ch"]
+  held_up = each(0, 1)
+  var operation = 0, has_ended = false
+  while not has_ended {
+    operation += 1
+    with_folder([("p001.pbm", shaded), ("p002.pbm", p1_r1)], () => {
+      (first, second) = sim.pause_at_file_operation(
+        operation,
+        1m,
+        () => run_command(commands[held_up]),
+        _ => run_command(commands[1 - held_up]),
+      )
+
+      has_ended = second is none
+      revision = if "{first.stdout}{second?.stdout else ""}".contains("flips") { 2 } else { 1 }
+      expect run_command("restore ch").exit_code == 0
+      expect files().keys() == ["p001.pbm", "p002.pbm"] and files()["p001.pbm"] == p1_r1
+      expect run_command("read ch/p002.pbm").stdout == "ch/p002.pbm: page 2, revision {revision}\n"
+    })
+  }
+}
+
+// Has another program save a file before each of a run's file operations in turn, and passes on the
+// run's result and the files as they were just after the save.
+fn save_during_restore(name: Str, bytes: [u8], check: fn(CommandResult, Files)) {
+  var operation = 0, has_ended = false
+  while not has_ended {
+    operation += 1
+    with_tangle(() => {
+      (restored, saved) = sim.pause_at_file_operation(
+        operation,
+        1m,
+        () => run_command("restore ch"),
+        _ => {
+          scenarios.main_host().run_function(() => io.save("ch/{name}", bytes))
+          files()
+        },
+      )
+
+      if saved is some(after_save) { check(restored, after_save) } else { has_ended = true }
+    })
+  }
+}
+
+test "another program's save is never replaced, under any name that the run uses" with scenarios {
+  set_time_limit(120s)
+  name = each("p001.pbm", "p002.pbm", "p002-r1-1.pbm", "p001.pbm.moving-1.pbm", "z.pbm")
+  save_during_restore(name, each(unlabeled, p3_r1), (_, after_save) => {
+    expect files().values().sorted() == after_save.values().sorted()
+  })
+}
+
+test "a page that's saved after it was read stops the run, unless its rename is under way"
+    with scenarios {
+  var outcomes = List<Text>()
+  save_during_restore("z.pbm", p3_r1, (restored, _) => {
+    name = files().filter((_, bytes) => bytes == p3_r1).keys()[0]
+    if restored.exit_code != 0 {
+      expect restored.stderr == "tonelabel: ch/z.pbm: it has changed since it was read\n"
+    }
+
+    outcomes.push("{name}, exit {restored.exit_code}")
+  })
+
+  outcomes.dedup()
+  expect outcomes == ["p003.pbm, exit 0", "z.pbm, exit 2", "p002-r1-1.pbm, exit 0", "z.pbm, exit 0"]
 }

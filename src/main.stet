@@ -111,7 +111,7 @@ fn draw_prices(path: Path, options: Prices) -> u8 {
 }
 
 fn restore(path: Path, options: Restore) -> u8 {
-  var folder = chapter.open(path)
+  var folder = chapter.open(path, options.dry_run)
   worst = read_labels(edit folder, path)
   (pages, renames) = folder.plan()
   if options.dry_run { print_renames(renames) } else { rename_and_print(folder, renames) }

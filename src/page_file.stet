@@ -16,7 +16,12 @@ const piece_size = 64 << 10
 
 pub data NotAPage { path: Path, problem: pbm.Problem }
 
-pub type PageFile { path: Path, file: io.File, as_opened: io.Stat, pub readonly header: pbm.Header }
+pub type PageFile {
+  path: Path,
+  file: io.File,
+  pub readonly as_opened: io.Stat,
+  pub readonly header: pbm.Header,
+}
 
 // Whether all that's been read from the file agrees with these contents. Another program could
 // change it at any time, so this is the condition of each claim about the page.
@@ -52,6 +57,14 @@ pub fn open_to_write(path: Path) -> PageFile {
     // The run that had the lock may have replaced the file.
     if page.is_current() { return page }
   }
+}
+
+// Renames the page, durably, and fails if the name is taken. A write that's under way saves to the
+// old name, which another page may have by then. So this waits for it, and fails if it saved.
+pub fn PageFile.rename(self, to: Path) {
+  @file.lock(shared: true)
+  @check_current()
+  io.rename_new(@path, to)
 }
 
 fn PageFile.is_current(self) -> Bool {
