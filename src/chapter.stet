@@ -9,6 +9,7 @@ pub type Chapter {
   folder: Path,
   lock: io.Lock,
   pub readonly names: List<Text>,  // all that look like a page's, in order
+  holders: Map<Text, Text>,        // for each name that's taken, which of those has it
   pub readonly labeled: List<Labeled> = [],
   as_read: Map<Text, io.Stat> = Map(),  // for each labeled file
 }
@@ -22,10 +23,22 @@ pub fn open(folder: Path, is_dry_run: Bool) -> Chapter {
     io.Folder.open_to_edit(folder).lock()
   }
 
-  names = io.list_names(folder).filter(name => is_page_name(name))
-
   // A name that isn't UTF-8 sorts differently as text.
-  Chapter { folder, lock, names: names.sorted_by(name => system.raw_name_bytes(name)) }
+  var names = io.list_names(folder).filter(name => is_page_name(name))
+  names.sort_by(name => system.raw_name_bytes(name))
+  holders = find_holders(folder, names)
+  Chapter { folder, lock, names, holders }
+}
+
+// On a disk that ignores capitals, P012.PBM also has the name p012.pbm, which isn't listed.
+fn find_holders(folder: Path, names: [Text]) -> Map<Text, Text> {
+  var holders = Map.of(names, name => (name, name))
+  for name in names {
+    small = name.lower_ascii()
+    if not holders.has(small) and io.exists("{folder}/{small}") { holders[small] = name }
+  }
+
+  holders
 }
 
 fn is_page_name(name: Str) -> Bool {
@@ -55,7 +68,7 @@ fn Chapter.reopen(self, file: Str, name: Str) -> PageFile {
 }
 
 pub fn Chapter.plan(self) -> (List<Page>, List<Rename>) {
-  others = Set.of(@names).difference(Set.of(@labeled.map(file => file.name)))
+  others = Set.of(@holders.filter((_, holder) => not @as_read.has(holder)).keys())
   pages = naming.judge_pages(@labeled, others, (first, second) => {
     @reopen(first, first).has_same_picture(@reopen(second, second))
   })
@@ -67,7 +80,7 @@ pub fn Chapter.plan(self) -> (List<Page>, List<Rename>) {
 pub fn Chapter.rename(self, renames: [Rename], edit made: List<Rename>) {
   // A run that was killed may have left a rename that isn't on the disk, and this one builds on it.
   io.sync(@folder)
-  for move in naming.moves(renames, Set.of(@names)) {
+  for move in naming.moves(renames, @holders) {
     @reopen(move.file, move.from).rename(@path(move.to))
     if move.is_last { made.push(Rename { from: move.file, to: move.to }) }
   }

@@ -204,6 +204,41 @@ test "a link is passed over, but its name is taken" with scenarios {
   })
 }
 
+test "a name in capitals takes up the small one, just on a disk that ignores capitals"
+    with scenarios {
+  ignores_case = each(false, true)
+  with_folder(
+    [
+      ("P001.PBM", p1_r1),
+      ("P002.pbm", p3_r1),
+      ("a.pbm", p2_r1),
+      ("b.pbm", p5_r4),
+      ("p005.PBM", unlabeled),
+    ],
+    () => {
+      scenarios.main_host().edit_disk(disk => { disk.ignores_case = ignores_case })
+      expect restore().stdout == lines([
+        "P001.PBM -> p001.pbm",
+        "P002.pbm -> p003.pbm",
+        "a.pbm -> p002.pbm",
+        if ignores_case { "b.pbm -> p005-r4-1.pbm" } else { "b.pbm -> p005.pbm" },
+        "page 1: revision 1",
+        "page 2: revision 1",
+        "page 3: revision 1",
+        "page 4: missing",
+        if ignores_case {
+          "page 5: revision 4, but p005.pbm is in the way"
+        } else {
+          "page 5: revision 4"
+        },
+      ])
+
+      expect files().size == 5 and files()["p001.pbm"] == p1_r1 and files()["p002.pbm"] == p2_r1
+      expect not restore().stdout.contains("->")
+    },
+  )
+}
+
 test "a folder with no labeled file says so" with scenarios {
   stderr = "tonelabel: ch: no labeled pages\n"
   with_folder([("a.pgm", p1_r1), (".pbm", p1_r1)], () => {

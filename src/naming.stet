@@ -89,17 +89,16 @@ pub fn renames(files: [Labeled], pages: [Page], others: Set<Text>) -> List<Renam
 pub data Move { file: Text, from: Text, to: Text, is_last: Bool }
 
 // Makes the renames in order, so that each move is to a free name. A file that has the name steps
-// aside until its own turn. `names` has all those in the folder.
+// aside until its own turn. `holders` gives the file that has each name that's taken.
 //
 // If a run stops after any move, the next one gives the files the same names that this one would
 // have. That's why finals come first, and why a waiting file's name is a page's, and sorts where
 // its old one did. (Only a name that begins with the whole of that one could come between them.)
-pub fn moves(planned: [Rename], names: Set<Text>) -> List<Move> {
+pub fn moves(planned: [Rename], holders: Map<Text, Text>) -> List<Move> {
   var all = List<Move>(), moved = Map<Text, Text>()
   for rename in planned {
-    holder = rename.to
-    if names.has(holder) and not moved.has(holder) {
-      moved[holder] = waiting_name(holder, names)
+    if holders.get(rename.to) is some(holder) and not moved.has(holder) {
+      moved[holder] = waiting_name(holder, holders)
       all.push(Move { file: holder, from: holder, to: moved[holder], is_last: false })
     }
 
@@ -110,11 +109,11 @@ pub fn moves(planned: [Rename], names: Set<Text>) -> List<Move> {
   all
 }
 
-fn waiting_name(old_name: Str, names: Set<Text>) -> Text {
+fn waiting_name(old_name: Str, holders: Map<Text, Text>) -> Text {
   var count = 1
   loop {
     name = "{old_name}.moving-{count}.pbm"
-    if not names.has(name) { return name }
+    if not holders.has(name.lower_ascii()) { return name }
     count += 1
   }
 }

@@ -46,7 +46,7 @@ test "each move is to a free name, and a run that stops anywhere ends the same" 
 
   // These are kept in their first order, so that a file is known by its place.
   var items = copy start
-  for move in moves(renames_of(start), Set.of(start.map(item => item.name))) {
+  for move in moves(renames_of(start), Map.of(start, item => (item.name, item.name))) {
     expect not items.any(item => item.name == move.to)
     at = start.find_where(item => item.name == move.file) else panic("no such file")
     expect items[at].name == move.from and items[at].label is not none
@@ -61,4 +61,5 @@ test "each move is to a free name, and a run that stops anywhere ends the same" 
   expect items == plain_names.restored(start)
 }
 
-expect waiting_name("p001.pbm", Set.of(["p001.pbm.moving-1.pbm"])) == "p001.pbm.moving-2.pbm"
+expect waiting_name("P001.PBM", Map.of_pairs([("p001.pbm.moving-1.pbm", "P001.PBM.moving-1.pbm")]))
+  == "P001.PBM.moving-2.pbm"
