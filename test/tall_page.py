@@ -5,6 +5,7 @@ The taller page has 896 more strips, and its file is 112 MB larger. A command th
 40 KB for each strip would fail. Nothing is limited, and the peaks are only compared with each other.
 """
 import os
+import shutil
 import subprocess
 import sys
 
@@ -24,6 +25,15 @@ def peak_memory(expected_output, *arguments):
     return usage.ru_maxrss * RSS_UNIT
 
 
+def peak_of_comparing():
+    os.mkdir("copies")
+    os.rename("page.pbm", "copies/a.pbm")
+    shutil.copy("copies/a.pbm", "copies/b.pbm")
+    peak = peak_memory("a.pbm -> p009.pbm\nb.pbm -> p009-r2-1.pbm\n", "restore", "copies")
+    shutil.rmtree("copies")
+    return peak
+
+
 def peaks(picture, copies):
     # A child's peak counts this process's memory too, so the page is never held here whole.
     with open("page.pbm", "wb") as file:
@@ -36,6 +46,7 @@ def peaks(picture, copies):
         "write": peak_memory(labeled, "write", "page.pbm", "--page", "9", "--revision", "2"),
         "read": peak_memory(labeled, "read", "page.pbm"),
         "prices": peak_memory("", "prices", "page.pbm", "--out", os.devnull),
+        "restore": peak_of_comparing(),
     }
 
 

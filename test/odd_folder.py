@@ -1,0 +1,104 @@
+#!/usr/bin/env python3
+"""Runs the built program's restore on odd names and files, on a long ring, and beside other runs."""
+import fcntl
+import os
+import subprocess
+import sys
+from pathlib import Path
+
+sys.dont_write_bytecode = True
+sys.path.insert(0, os.path.join(os.path.dirname(os.path.abspath(__file__)), "..", "demo"))
+import draw_page
+
+
+def start(*arguments):
+    command = [os.environ["PROGRAM"], *arguments]
+    return subprocess.Popen(command, stdout=subprocess.PIPE, stderr=subprocess.PIPE, text=True)
+
+
+def finish(process):
+    output, errors = process.communicate(timeout=120)
+    return process.returncode, output, errors
+
+
+def run(*arguments):
+    return finish(start(*arguments))
+
+
+def labeled(page, revision):
+    assert run("write", "sample.pbm", "--page", str(page), "--revision", str(revision))[0] == 0
+    return Path("sample.pbm").read_bytes()
+
+
+def fill(folder, files):
+    os.mkdir(folder)
+    for name, contents in files.items():
+        Path(folder, name).write_bytes(contents)
+
+
+def contents_of(folder):
+    return {path.name: path.read_bytes() for path in Path(folder).iterdir()}
+
+
+def check_odd_names():
+    # These are in order by their bytes. As text, the one that isn't UTF-8 would come last.
+    names = ["-\n.pbm", "x" * 251 + ".pbm", os.fsdecode(b"\x80.pbm"), "頁.pbm"]
+    page = labeled(1, 1)
+    fill("odd names", {name: page + b"%d" % i for i, name in enumerate(names)})
+    assert run("restore", "odd names/") == (
+        0,
+        f"-\ufffd.pbm -> p001.pbm\n{names[1]} -> p001-r1-1.pbm\n"
+        "\ufffd.pbm -> p001-r1-2.pbm\n頁.pbm -> p001-r1-3.pbm\npage 1: revision 1\n",
+        "",
+    )
+    assert contents_of("odd names")["p001-r1-2.pbm"] == page + b"2"
+
+    os.mkdir("no pages")
+    assert run("restore", "no pages") == (1, "", "tonelabel: no pages: no labeled pages\n")
+
+
+def check_odd_files():
+    fill("files", {"a.pbm": labeled(1, 1)})
+    os.chmod("files/a.pbm", 0o444)
+    before = os.stat("files/a.pbm")
+    os.link("files/a.pbm", "files/b.pbm")
+    os.mkfifo("files/p001-r1-1.pbm")
+    os.symlink("../sample.pbm", "files/outside.pbm")
+    os.symlink("files", "link")
+    report = "a.pbm -> p001.pbm\nb.pbm -> p001-r1-2.pbm\npage 1: revision 1\n"
+    assert run("restore", "link") == (0, report, "")
+    assert sorted(os.listdir("files")) == ["outside.pbm", "p001-r1-1.pbm", "p001-r1-2.pbm", "p001.pbm"]
+    after = os.stat("files/p001.pbm")
+    assert (after.st_ino, after.st_mode, after.st_mtime_ns) == (before.st_ino, 0o100444, before.st_mtime_ns)
+    assert run("restore", "files/p001-r1-1.pbm")[:2] == (2, "")
+
+
+def check_ring_with_three_runs():
+    pages = {f"p{page:03}.pbm": labeled(page, 1) for page in range(1, 61)}
+    names = list(pages)
+    fill("ring", {names[i - 1]: pages[name] for i, name in enumerate(names)})
+    results = [finish(process) for process in [start("restore", "ring") for _ in range(3)]]
+    assert sorted((code, output.count(" -> ")) for code, output, _ in results) == [(0, 0), (0, 0), (0, 60)]
+    assert contents_of("ring") == pages
+
+
+def check_waiting_for_a_write():
+    page = labeled(1, 1)
+    fill("busy", {"a.pbm": page})
+    with open("busy/a.pbm", "r+b") as file:
+        fcntl.flock(file, fcntl.LOCK_EX)  # This is the lock that a write holds.
+        restoring = start("restore", "busy")
+        try:
+            restoring.wait(0.5)
+        except subprocess.TimeoutExpired:
+            pass
+        assert restoring.returncode is None and contents_of("busy") == {"a.pbm": page}
+    assert finish(restoring)[:2] == (0, "a.pbm -> p001.pbm\npage 1: revision 1\n")
+
+
+sample = draw_page.draw(800, 800)
+sample.save("sample.pbm", (tone | lines for tone, lines in zip(sample.tone, sample.lines)))
+check_odd_names()
+check_odd_files()
+check_ring_with_three_runs()
+check_waiting_for_a_write()
