@@ -45,7 +45,9 @@ fn is_page_name(name: Str) -> Bool {
   not name.starts_with(".") and name.lower_ascii().ends_with(".pbm")
 }
 
-pub fn Chapter.path(self, name: Str) -> Path { "{@folder}/{name}" }
+pub fn Chapter.path(self, name: Str) -> Path {
+  @folder.inside(name) else panic("a page's name is one whole name")
+}
 
 pub type Found = labeled | unlabeled | not_a_file
 

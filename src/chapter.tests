@@ -193,6 +193,25 @@ test "a file that's unlabeled or unreadable gets read's message and code" with s
   })
 }
 
+test "a slash after the folder isn't doubled in a message" with scenarios {
+  with_folder([("a.pbm", p1_r1), ("b.pbm", unlabeled)], () => {
+    expect restore("ch/") == CommandResult {
+      exit_code: 1,
+      stdout: "a.pbm -> p001.pbm\npage 1: revision 1\n",
+      stderr: run_command("read ch/b.pbm").stderr,
+    }
+  })
+}
+
+test "a folder that can't be read or entered is refused" with scenarios {
+  mode = each(0o300, 0o600)
+  with_folder([("A.pbm", p1_r1)], () => {
+    scenarios.main_host().run_function(() => file_details.chmod("ch", mode))
+    expect run_command("restore ch")
+      == CommandResult { exit_code: 2, stderr: "tonelabel: ch: access is denied\n" }
+  })
+}
+
 test "a link is passed over, but its name is taken" with scenarios {
   target: Path = each("a.pbm", "nothing")
   with_folder([("a.pbm", p1_r1)], () => {
