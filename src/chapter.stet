@@ -17,6 +17,8 @@ pub type Chapter {
 // Waits until no other run is renaming the folder's files, and keeps them waiting until it's
 // dropped.
 pub fn open(folder: Path, is_dry_run: Bool) -> Chapter {
+  claim never uses files except [files.read, io.Folder.open_to_edit, io.Folder.lock]
+
   lock = if is_dry_run {
     io.Folder.open_to_read(folder).lock(shared: true)
   } else {
@@ -80,6 +82,10 @@ pub fn Chapter.plan(self) -> (List<Page>, List<Rename>) {
 
 // Adds each rename to `made` once it's on the disk, and stops at the first that fails.
 pub fn Chapter.rename(self, renames: [Rename], edit made: List<Rename>) {
+  claim never uses files except [files.read, io.sync, PageFile.rename]
+  claim before PageFile.rename(_, _) { io.sync returned _ and PageFile.rename never failed }
+  claim if succeeds { io.sync returned _ and PageFile.rename never failed }
+
   // A run that was killed may have left a rename that isn't on the disk, and this one builds on it.
   io.sync(@folder)
   for move in naming.moves(renames, @holders) {

@@ -111,6 +111,9 @@ fn draw_prices(path: Path, options: Prices) -> u8 {
 }
 
 fn restore(path: Path, options: Restore) -> u8 {
+  claim never uses files except [files.read, chapter.open, Chapter.rename]
+  claim if options.dry_run { Chapter.rename never called }
+
   var folder = chapter.open(path, options.dry_run)
   worst = read_labels(edit folder, path)
   (pages, renames) = folder.plan()

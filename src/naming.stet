@@ -30,12 +30,27 @@ pub fn judge_pages<E>(
   others: Set<Text>,
   are_alike: fn(Str, Str) -> Bool fails E,
 ) -> List<Page> {
-  var pages = List<Page>()
-  for _, versions in files.group_by(file => file.label.page) {
-    pages.push(judge_page(versions, others, are_alike))
+  claim if succeeds {
+    every page in result { is_judged_fairly(page, files, others) }
   }
 
-  pages.sorted_by(page => page.label.page)
+  claim if succeeds {
+    every file in files {
+      any page in result { page.label.page == file.label.page }
+    }
+  }
+
+  groups = files.group_by(file => file.label.page)
+  numbers = groups.keys().sorted()
+  var pages = List<Page>()
+  for at, number in numbers {
+    invariant pages.size == at and every i in 0..at { pages[i].label.page == numbers[i] }
+    invariant every page in pages { is_judged_fairly(page, files, others) }
+
+    pages.push(judge_page(groups[number], others, are_alike))
+  }
+
+  pages
 }
 
 fn judge_page<E>(
@@ -43,12 +58,17 @@ fn judge_page<E>(
   others: Set<Text>,
   are_alike: fn(Str, Str) -> Bool fails E,
 ) -> Page {
+  claim if succeeds { is_judged_fairly(result, versions, others) }
+  claim if succeeds {
+    any file in versions { file.label == result.label }
+  }
+
   label = (versions.max_by(file => file.label.revision) else panic("a page has a file")).label
   name = final_name(label.page)
   copies = versions.filter(file => file.label == label)
   chosen = copies.first_where(file => file.name == name) else copies[0]
   for file in copies {
-    if file.name != chosen.name and not are_alike(chosen.name, file.name) {
+    if not is_copy_of(chosen.name, file.name, are_alike) {
       return Page { label, outcome: :copies_differ }
     }
   }
@@ -56,8 +76,33 @@ fn judge_page<E>(
   Page { label, outcome: if others.has(name) { :in_the_way } else { :final(chosen.name) } }
 }
 
+fn is_copy_of<E>(original: Str, other: Str, are_alike: fn(Str, Str) -> Bool fails E) -> Bool {
+  original == other or are_alike(original, other)
+}
+
+// Whether no file of the page is newer than its label, and any final is a file with that label,
+// which each of its rivals has been found to be a copy of, and whose name nothing else is keeping.
+spec fn is_judged_fairly(page: Page, files: [Labeled], others: Set<Text>) -> Bool {
+  (every file in files {
+    if file.label.page == page.label.page { file.label.revision <= page.label.revision }
+  })
+    and if page.outcome is :final(name) {
+      not others.has(final_name(page.label.page))
+        and (any file in files { file.name == name and file.label == page.label })
+        and every rival in files {
+          if rival.label == page.label {
+            any is_copy_of(original, other, _) returned true {
+              original == name and other == rival.name
+            }
+          }
+        }
+    }
+}
+
 // Returns the finals' renames, and then the spares'.
 pub fn renames(files: [Labeled], pages: [Page], others: Set<Text>) -> List<Rename> {
+  claim every rename in result { is_true_to_label(rename, files, pages) }
+
   var planned = List<Rename>(), finals = Set<Text>()
   for page in pages {
     :final(from) = page.outcome else continue
@@ -83,6 +128,18 @@ pub fn renames(files: [Labeled], pages: [Page], others: Set<Text>) -> List<Renam
   }
 
   planned
+}
+
+// Whether it gives a page's final that page's name, or a labeled file a spare's name for its label.
+spec fn is_true_to_label(rename: Rename, files: [Labeled], pages: [Page]) -> Bool {
+  (any page in pages {
+    page.outcome is :final(name)
+      and name == rename.from
+      and rename.to == final_name(page.label.page)
+  })
+    or any file in files {
+      file.name == rename.from and any count: Int { rename.to == spare_name(file.label, count) }
+    }
 }
 
 // One rename on the disk. It takes the file that was first called `file` from one name to another.

@@ -62,6 +62,17 @@ pub fn open_to_write(path: Path) -> PageFile {
 // Renames the page, durably, and fails if the name is taken. A write that's under way saves to the
 // old name, which another page may have by then. So this waits for it, and fails if it saved.
 pub fn PageFile.rename(self, to: Path) {
+  claim never uses files except [files.read, io.File.lock, io.rename_new]
+  claim before PageFile.is_current(_) { io.File.lock returned _ }
+  claim before io.rename_new(old_path, new_path, durable) {
+    identical(old_path, @path)
+      and identical(new_path, to)
+      and durable
+      and PageFile.is_current returned true
+  }
+
+  claim if succeeds { io.rename_new returned _ }
+
   @file.lock(shared: true)
   @check_current()
   io.rename_new(@path, to)
@@ -167,24 +178,55 @@ pub fn PageFile.sums(self) -> u64 {
 
 // Whether two pages have the same width, height and pixels, whatever else is in their files.
 pub fn PageFile.has_same_picture(self, other: PageFile) -> Bool {
+  claim never uses files except [files.read]
+  claim every ours: List<u8> {
+    every theirs: List<u8> {
+      if succeeds and @holds(ours) and other.holds(theirs) {
+        result
+          == (@header.width == other.header.width
+            and @header.height == other.header.height
+            and @picture(ours).agrees_above(other.picture(theirs), @header.height))
+      }
+    }
+  }
+
   if (@header.width, @header.height) != (other.header.width, other.header.height) { return false }
   for index in 0..@strip_count() {
-    (top, bottom) = @strip_rows(index)
-    if @pixels(top, bottom) != other.pixels(top, bottom) { return false }
+    invariant every ours: List<u8> {
+      every theirs: List<u8> {
+        if @holds(ours) and other.holds(theirs) {
+          @picture(ours)
+            .agrees_above(other.picture(theirs), min(index * strip_height, @header.height))
+        }
+      }
+    }
+
+    (first, second) = (@strip(index), other.strip(index))
+    prove every ours: List<u8> {
+      every theirs: List<u8> {
+        if @holds(ours)
+            and other.holds(theirs)
+            and @picture(ours).agrees_above(other.picture(theirs), @header.height) {
+          first.ink == second.ink
+        }
+      }
+    } by {
+      same_pages_have_same_strips(first, second, @picture(ours), other.picture(theirs))
+    }
+
+    if first.ink != second.ink { return false }
   }
 
   true
 }
 
-// Like `rows`, but with the padding cleared.
-fn PageFile.pixels(self, top: Size, bottom: Size) -> List<u8> {
-  var rows = @rows(top, bottom)
-  row_size = @header.row_size()
-  for y in 0..bottom - top {
-    rows[(y + 1) * row_size - 1] &= u8(0xff) <<% (8 * row_size - @header.width)
-  }
+proof fn same_pages_have_same_strips(first: Strip, second: Strip, ours: Picture, theirs: Picture) {
+  require is_strip_of(first, ours), is_strip_of(second, theirs), first.top == second.top
+  require ours.width == theirs.width, ours.bottom == theirs.bottom
+  require ours.agrees_above(theirs, ours.bottom)
+  claim first.ink == second.ink
 
-  rows
+  bitmap.pixels_are_all_there_is(first.ink, second.ink)
 }
 
 // Whether it's one of the page's strips, with all its context.

@@ -22,6 +22,13 @@ pub spec fn Picture.is_part_of(self, page: Picture) -> Bool {
   }
 }
 
+// Whether the two have the same ink in the rows above `end`.
+pub spec fn Picture.agrees_above(self, other: Picture, end: Int) -> Bool {
+  every x: Int {
+    every y in 0..end { @is_ink(x, y) == other.is_ink(x, y) }
+  }
+}
+
 pub proof fn slice_is_part(page: Picture, slice: Picture) {
   require slice.width == page.width, page.top <= slice.top <= slice.bottom <= page.bottom
 
