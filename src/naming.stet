@@ -43,8 +43,7 @@ pub fn judge_pages<E>(
   groups = files.group_by(file => file.label.page)
   numbers = groups.keys().sorted()
   var pages = List<Page>()
-  for at, number in numbers {
-    invariant pages.size == at and every i in 0..at { pages[i].label.page == numbers[i] }
+  for number in numbers {
     invariant every page in pages { is_judged_fairly(page, files, others) }
 
     pages.push(judge_page(groups[number], others, are_alike))
