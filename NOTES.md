@@ -1,7 +1,9 @@
 # Notes
 
 ## Open questions about the spec
-None.
+- Should `restore` refuse a disk, such as NFS, that can't rename without replacing in one step? There
+  rule 9 has a gap, since another program's save in the instant of a rename can be lost. For now it
+  works there, and README.md states the limit.
 
 ## Rules that must always hold
 1. My line art is never touched: no protected pixel changes, and nor does anything in the file but
