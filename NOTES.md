@@ -1,9 +1,10 @@
 # Notes
 
 ## Open questions about the spec
-- Should `restore` refuse a disk, such as NFS, that can't rename without replacing in one step? There
-  rule 9 has a gap, since another program's save in the instant of a rename can be lost. For now it
-  works there, and README.md states the limit.
+- Should `restore --shelve` read what's in `spares`? A page that has no final goes there whole, so a
+  later run calls it missing, or makes a final of an older revision from the next batch. For now it
+  doesn't read them, since the finals have to be as they'd be without the option. So rule 10's rivals
+  are the files directly in the folder, as they always were, and README.md states the limit.
 
 ## Rules that must always hold
 1. My line art is never touched: no protected pixel changes, and nor does anything in the file but
@@ -24,6 +25,8 @@
 10. Once a `restore` has finished, each name that it gave is true to the file's label, and no final has
     a newer or differing rival. A reported rename survives a power cut, and a second run renames
     nothing. The one exception is a page that's saved during the run.
+11. Whatever is in `spares` already stays as it is, and without `--shelve` nothing goes there.
+12. A dry run prints what the real run would, and changes nothing. It doesn't even make `spares`.
 
 ## Other rules that a user would notice
 - All strips feed the same 64 checks, and the page's sums are the exclusive or of its strips' sums.
@@ -51,6 +54,9 @@
 - `--out /dev/stdout` goes wherever the shell sends it, even if that's a file with something in it,
   as after `>>`. So do /dev/stderr, /dev/fd/1 and /dev/fd/2. Any other name for such a file, even a
   link to /dev/stdout, is judged by what the file holds.
+- `restore` works on disks such as NFS, since studios keep their chapters there. The owner accepts
+  the gap in rule 9, that another program's save in the instant of a rename can be lost there, and
+  README.md has to go on stating it.
 - `restore` waits for another `restore` of the folder, and for a `write` of a page that it's about to
   rename. If it finds that a page has been saved since it was read, it stops with 2.
 - A `restore` that stops at a rename lists the files that have reached their new names, and no pages.
@@ -62,3 +68,9 @@
   labeled, and is in the way if it isn't.
 - With `--pages N`, a folder that has no labeled file still has pages 1 to N listed as missing.
 - `--dry-run` doesn't foresee that a rename would fail, as in a folder that can't be written.
+- With `--shelve`, a `spares` that isn't a folder, or can't be listed, is refused before any page is
+  read, even if there are no spares. A name there is taken by anything that has it, even a broken link.
+- A `--shelve` run that's stopped mustn't leave one of a page's differing copies to become its final.
+  So the last of them first gets a name like `p013-r2-differs.moving-1.pbm`, and leaves after the rest.
+  While a file of the page's highest revision has such a name, `--shelve` says that its copies differ.
+  That's the one case where the option changes the finals, since rules 9 and 10 come first.
