@@ -77,7 +77,7 @@ pub fn Chapter.plan(self) -> (List<Page>, List<Rename>) {
     @reopen(first, first).has_same_picture(@reopen(second, second))
   })
 
-  (pages, naming.renames(@labeled, pages, others))
+  (pages, naming.renames(@labeled, pages, others, none))
 }
 
 // Adds each rename to `made` once it's on the disk, and stops at the first that fails.

@@ -11,11 +11,18 @@ pub data Page { label: Label, outcome: Outcome }
 
 pub data Rename { from: Text, to: Text }
 
+// The folder that `--shelve` puts the spares in.
+pub const shelf_name = "spares"
+
 pub fn final_name(page: u16) -> Text { "p{page.zero_pad(3)}.pbm" }
 
 fn spare_prefix(label: Label) -> Text { "p{label.page.zero_pad(3)}-r{label.revision}-" }
 
 fn spare_name(label: Label, count: Int) -> Text { "{spare_prefix(label)}{count}.pbm" }
+
+fn spare_path(label: Label, count: Int, is_shelved: Bool) -> Text {
+  if is_shelved { "{shelf_name}/{spare_name(label, count)}" } else { spare_name(label, count) }
+}
 
 // The count isn't parsed, since it may be of any size.
 fn Labeled.has_spare_name(self) -> Bool {
@@ -98,9 +105,15 @@ spec fn is_judged_fairly(page: Page, files: [Labeled], others: Set<Text>) -> Boo
     }
 }
 
-// Returns the finals' renames, and then the spares'.
-pub fn renames(files: [Labeled], pages: [Page], others: Set<Text>) -> List<Rename> {
-  claim every rename in result { is_true_to_label(rename, files, pages) }
+// Returns the finals' renames, and then the spares'. If the spares are to be shelved, `shelf` has
+// the names that are taken there.
+pub fn renames(
+  files: [Labeled],
+  pages: [Page],
+  others: Set<Text>,
+  shelf: Set<Text>?,
+) -> List<Rename> {
+  claim every rename in result { is_true_to_label(rename, files, pages, shelf is not none) }
 
   var planned = List<Rename>(), finals = Set<Text>()
   for page in pages {
@@ -111,33 +124,40 @@ pub fn renames(files: [Labeled], pages: [Page], others: Set<Text>) -> List<Renam
   }
 
   spares = files.filter(file => not finals.has(file.name))
+  if shelf is some(taken) { return planned + name_spares(spares, taken, true) }
+
   kept = Set.of(spares.filter(file => file.has_spare_name()).map(file => file.name))
-  var counts = Map<Label, Int>()
+  planned + name_spares(spares.filter(file => not kept.has(file.name)), kept.union(others), false)
+}
+
+// In order, each takes the lowest count whose name is free.
+fn name_spares(spares: [Labeled], taken: Set<Text>, is_shelved: Bool) -> List<Rename> {
+  var planned = List<Rename>(), counts = Map<Label, Int>()
   for file in spares {
-    if kept.has(file.name) { continue }
     edit count = counts.get_or_insert(file.label, 0)
-    loop {
-      count += 1
-      to = spare_name(file.label, count)
-      if not kept.has(to) and not others.has(to) {
-        planned.push(Rename { from: file.name, to })
-        break
-      }
-    }
+    count += 1
+    while taken.has(spare_name(file.label, count)) { count += 1 }
+    planned.push(Rename { from: file.name, to: spare_path(file.label, count, is_shelved) })
   }
 
   planned
 }
 
 // Whether it gives a page's final that page's name, or a labeled file a spare's name for its label.
-spec fn is_true_to_label(rename: Rename, files: [Labeled], pages: [Page]) -> Bool {
+spec fn is_true_to_label(
+  rename: Rename,
+  files: [Labeled],
+  pages: [Page],
+  is_shelved: Bool,
+) -> Bool {
   (any page in pages {
     page.outcome is :final(name)
       and name == rename.from
       and rename.to == final_name(page.label.page)
   })
     or any file in files {
-      file.name == rename.from and any count: Int { rename.to == spare_name(file.label, count) }
+      file.name == rename.from
+        and any count: Int { rename.to == spare_path(file.label, count, is_shelved) }
     }
 }
 

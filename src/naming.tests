@@ -1,15 +1,18 @@
 import ./plain_names { Item, random_folder }
 
-fn renames_of(items: [Item]) -> List<Rename> {
+fn renames_of(all: [Item], shelve: Bool) -> List<Rename> {
+  items = all.filter(item => not item.name.starts_with("spares/"))
+  shelf = Set.of(all.filter_map(item => Text(try item.name.strip_prefix("spares/"))))
   files = items.filter_map(item => Labeled { name: item.name, label: try item.label })
   others = Set.of(items.filter(item => item.label is none).map(item => item.name))
   pictures = Map.of(items, item => (item.name, item.picture))
-  renames(files, judge_pages(files, others, (a, b) => pictures[a] == pictures[b]), others)
+  pages = judge_pages(files, others, (a, b) => pictures[a] == pictures[b])
+  renames(files, pages, others, if shelve { shelf } else { none })
 }
 
 test "the names are those of the plain rules, and a second run renames nothing" (seed: u32) {
-  items = random_folder(seed)
-  restored = plain_names.restored(items)
+  (items, shelve) = (random_folder(seed), each(false, true))
+  restored = plain_names.restored(items, shelve)
   var expected = List<Rename>()
   for i, item in items {
     if item.name != restored[i].name {
@@ -17,8 +20,8 @@ test "the names are those of the plain rules, and a second run renames nothing" 
     }
   }
 
-  expect renames_of(items).sorted_by(rename => rename.from) == expected
-  expect renames_of(restored.sorted_by(item => item.name)).is_empty()
+  expect renames_of(items, shelve).sorted_by(rename => rename.from) == expected
+  expect renames_of(restored.sorted_by(item => item.name), shelve).is_empty()
 }
 
 fn is_own_name(name: Str) -> Bool {
@@ -46,19 +49,20 @@ test "each move is to a free name, and a run that stops anywhere ends the same" 
 
   // These are kept in their first order, so that a file is known by its place.
   var items = copy start
-  for move in moves(renames_of(start), Map.of(start, item => (item.name, item.name))) {
+  for move in moves(renames_of(start, false), Map.of(start, item => (item.name, item.name))) {
     expect not items.any(item => item.name == move.to)
     at = start.find_where(item => item.name == move.file) else panic("no such file")
     expect items[at].name == move.from and items[at].label is not none
     items[at].name = move.to
 
-    rest = Map.of(renames_of(items.sorted_by(item => item.name)), next => (next.from, next.to))
+    rest =
+      Map.of(renames_of(items.sorted_by(item => item.name), false), next => (next.from, next.to))
     expect move.is_last == not rest.has(move.to)
     expect items.map(item => Item { ..item, name: rest.get(item.name) else item.name })
-      == plain_names.restored(start)
+      == plain_names.restored(start, false)
   }
 
-  expect items == plain_names.restored(start)
+  expect items == plain_names.restored(start, false)
 }
 
 expect waiting_name("P001.PBM", Map.of_pairs([("p001.pbm.moving-1.pbm", "P001.PBM.moving-1.pbm")]))

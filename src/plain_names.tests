@@ -21,14 +21,18 @@ const names: List<Text> = [
   "z.pbm",
 ]
 
-// Returns a folder's items, in order.
+// Returns a folder's items, in order. What's on its shelf is never read, so it counts as unlabeled.
 pub fn random_folder(seed: Int) -> List<Item> {
   var rng = random.new(seed)
   (percent, pages) = (20 + rng.below(80), 1 + rng.below(3))
-  names.filter(_ => rng.below(100) < percent).map(name => {
+  items = names.filter(_ => rng.below(100) < percent).map(name => {
     label = Label { page: u16(1 + rng.below(pages)), revision: u16(min(rng.below(3), 1)) }
     Item { name, label: if rng.below(6) == 0 { none } else { label }, picture: rng.below(8) / 7 }
   })
+
+  shelved =
+    names.filter(_ => rng.below(2) == 0).map(name => Item { name: "spares/{name}", label: none })
+  (items + shelved).sorted_by(item => item.name)
 }
 
 fn final_of(items: [Item], page: u16) -> Text? {
@@ -46,10 +50,11 @@ fn final_of(items: [Item], page: u16) -> Text? {
 }
 
 // Returns the same items, with the names that they have at the end.
-pub fn restored(items: [Item]) -> List<Item> {
+pub fn restored(items: [Item], shelve: Bool) -> List<Item> {
+  place = if shelve { "spares/" } else { "" }
   spare_names = items.map(item => {
     label = item.label else return List<Text>()
-    List.filled_by(names.size, i => "p00{label.page}-r{label.revision}-{i + 1}.pbm")
+    List.filled_by(items.size, i => "{place}p00{label.page}-r{label.revision}-{i + 1}.pbm")
   })
 
   var ends = List<Text?>()
