@@ -2,21 +2,22 @@
 import io
 import system
 import ./label { Label }
-import ./naming { Labeled, Page, Rename }
+import ./naming { Labeled, Page, Rename, shelf_name }
 import ./page_file { PageFile }
 
 pub type Chapter {
   folder: Path,
   lock: io.Lock,
   pub readonly names: List<Text>,  // all that look like a page's, in order
-  holders: Map<Text, Text>,        // for each name that's taken, which of those has it
+  holders: Map<Text, Text>,  // for each name that's taken, which of those has it
+  shelf: Set<Text>?,  // the names that are taken there, if the spares are to be shelved
   pub readonly labeled: List<Labeled> = [],
   as_read: Map<Text, io.Stat> = Map(),  // for each labeled file
 }
 
 // Waits until no other run is renaming the folder's files, and keeps them waiting until it's
 // dropped.
-pub fn open(folder: Path, is_dry_run: Bool) -> Chapter {
+pub fn open(folder: Path, is_dry_run: Bool, is_shelving: Bool) -> Chapter {
   claim never uses files except [files.read, io.Folder.open_to_edit, io.Folder.lock]
 
   lock = if is_dry_run {
@@ -25,11 +26,34 @@ pub fn open(folder: Path, is_dry_run: Bool) -> Chapter {
     io.Folder.open_to_edit(folder).lock()
   }
 
+  names = list_page_names(folder)
+  holders = find_holders(folder, names)
+  Chapter {
+    folder,
+    lock,
+    names,
+    holders,
+    shelf: if is_shelving { list_shelf(folder) } else { none },
+  }
+}
+
+fn list_page_names(folder: Path) -> List<Text> {
   // A name that isn't UTF-8 sorts differently as text.
   var names = io.list_names(folder).filter(name => is_page_name(name))
   names.sort_by(name => system.raw_name_bytes(name))
-  holders = find_holders(folder, names)
-  Chapter { folder, lock, names, holders }
+  names
+}
+
+fn shelf_of(folder: Path) -> Path {
+  folder.inside(shelf_name) else panic("the shelf's name is one whole name")
+}
+
+// Returns the names that are taken on the folder's shelf, which needn't have been made yet.
+fn list_shelf(folder: Path) -> Set<Text> {
+  shelf = shelf_of(folder)
+  stat = io.stat_no_follow(shelf) else return Set()
+  if stat.kind is not :folder { fail io.error(shelf, :not_folder) }
+  Set.of(find_holders(shelf, list_page_names(shelf)).keys())
 }
 
 // On a disk that ignores capitals, P012.PBM also has the name p012.pbm, which isn't listed.
@@ -48,7 +72,7 @@ fn is_page_name(name: Str) -> Bool {
 }
 
 pub fn Chapter.path(self, name: Str) -> Path {
-  @folder.inside(name) else panic("a page's name is one whole name")
+  @folder.inside(name) else panic("a page's name is made of whole names")
 }
 
 pub type Found = labeled | unlabeled | not_a_file
@@ -77,19 +101,26 @@ pub fn Chapter.plan(self) -> (List<Page>, List<Rename>) {
     @reopen(first, first).has_same_picture(@reopen(second, second))
   })
 
-  (pages, naming.renames(@labeled, pages, others, none))
+  (pages, naming.renames(@labeled, pages, others, @shelf))
 }
 
 // Adds each rename to `made` once it's on the disk, and stops at the first that fails.
 pub fn Chapter.rename(self, renames: [Rename], edit made: List<Rename>) {
-  claim never uses files except [files.read, io.sync, PageFile.rename]
+  claim never uses files except [files.read, io.sync, io.make_folders, PageFile.rename]
   claim before PageFile.rename(_, _) { io.sync returned _ and PageFile.rename never failed }
   claim if succeeds { io.sync returned _ and PageFile.rename never failed }
 
   // A run that was killed may have left a rename that isn't on the disk, and this one builds on it.
   io.sync(@folder)
+  var is_shelf_ready = false
   for move in naming.moves(renames, @holders) {
-    @reopen(move.file, move.from).rename(@path(move.to))
+    page = @reopen(move.file, move.from)
+    if naming.is_on_shelf(move.to) and not is_shelf_ready {
+      io.make_folders(shelf_of(@folder))
+      is_shelf_ready = true
+    }
+
+    page.rename(@path(move.to))
     if move.is_last { made.push(Rename { from: move.file, to: move.to }) }
   }
 }

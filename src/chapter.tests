@@ -15,8 +15,12 @@ fn page(first_rows: Str, header: Str = "P4\n32 24\n") -> List<u8> {
 const p1_r1 = page("BGLMH@AJFLHB@JB@HD@@@H")
 const p1_r9 = page("FFOHBKCDDLOJEFBAH@@@@H")
 const p1_r10 = page("BALANGCFNHMJHJEA@@@@@H")
+const p2_r0 = page("DLNDGMI@@GJDAJC@D")
 const p2_r1 = page("ADLAADCHFCMJLBG@HD")
 const p3_r1 = page("FAK@OBC@OAGHDFBA@D@@@H@@@H")
+const p3_r2 = page("BFHICNCBEEEHIJEAHD@@@H@@@H")
+const p5_r1 = page("FBC@ND@BMLEHDFB@@@@@@@@@@H")
+const p5_r2 = page("BE@IBH@@GHGHIJE@H@@@@@@@@H")
 const p5_r4 = page("GHBI@BHLMHMJLBA@HD")
 const unlabeled = page("")
 
@@ -31,12 +35,16 @@ fn with_folder(files: [(Str, [u8])], scene: fn()) {
   })
 }
 
-// Returns the regular files that are directly in the folder.
+// Returns the regular files that are directly in the folder or on its shelf.
 fn files() -> Files {
   scenarios.main_host().run_function(() => {
-    regular = io.list("ch").filter(entry => entry.stat.kind is :file)
-    Map.of(regular, entry => (entry.name, io.read("ch/{entry.name}")))
+    regular = io.walk("ch", below => below == "spares").filter(entry => entry.stat.kind is :file)
+    Map.of(regular, entry => (entry.name, io.read(entry.path)))
   })
+}
+
+fn has_shelf() -> Bool {
+  scenarios.main_host().run_function(() => io.exists("ch/spares"))
 }
 
 fn expect_files(expected: [(Str, [u8])]) {
@@ -47,9 +55,9 @@ fn lines(texts: [Str]) -> Text { texts.map(text => "{text}\n").join("") }
 
 // Runs it, after a dry run that has to say the same and change nothing.
 fn restore(arguments: Str = "ch") -> CommandResult {
-  before = files()
+  before = (files(), has_shelf())
   foreseen = run_command("restore {arguments} --dry-run")
-  expect files() == before
+  expect (files(), has_shelf()) == before
   expect run_command("restore {arguments}") == foreseen
   foreseen
 }
@@ -283,6 +291,148 @@ test "a wrong option or a folder that can't be listed is refused" with scenarios
       == CommandResult { exit_code: 2, stderr: "tonelabel: x: no such file or folder\n" }
     expect restore("ch/a.pbm") is CommandResult { exit_code: 2, stdout: "", .. }
     expect_files([("a.pbm", p1_r1)])
+  })
+}
+
+test "--shelve moves every spare, and a dry run doesn't even make the shelf" with scenarios {
+  saved_again = concat([page("ADLAADCHFCMJLBG@HD", "P4\n# saved again\n32 24\n"), "tail"])
+  with_folder(
+    [
+      ("FINAL.PBM", p1_r9),
+      ("final2.pbm", p1_r10),
+      ("new.pbm", p2_r1),
+      ("p001.pbm", p2_r0),
+      ("p002-r1-7.pbm", saved_again),
+    ],
+    () => {
+      pages = lines(["page 1: revision 10", "page 2: revision 1"])
+      renames = lines([
+        "FINAL.PBM -> spares/p001-r9-1.pbm",
+        "final2.pbm -> p001.pbm",
+        "new.pbm -> p002.pbm",
+        "p001.pbm -> spares/p002-r0-1.pbm",
+        "p002-r1-7.pbm -> spares/p002-r1-1.pbm",
+      ])
+
+      expect restore("ch --shelve") == CommandResult { stdout: renames + pages }
+      expect restore("ch --shelve") == CommandResult { stdout: pages }
+      expect_files([
+        ("p001.pbm", p1_r10),
+        ("p002.pbm", p2_r1),
+        ("spares/p001-r9-1.pbm", p1_r9),
+        ("spares/p002-r0-1.pbm", p2_r0),
+        ("spares/p002-r1-1.pbm", saved_again),
+      ])
+    },
+  )
+}
+
+test "what's on the shelf stays there, and so does an unlabeled file in the folder" with scenarios {
+  altered = concat([p3_r1[..p3_r1.size - 1], "A"])
+  with_folder(
+    [("a.pbm", p3_r1), ("fix.pbm", p3_r2), ("p003.pbm", p3_r1), ("sketch.pbm", altered)],
+    () => {
+      write_file("ch/spares/p003-r1-1.pbm", p3_r1)
+      write_file("ch/spares/p003-r1-3.pbm", p3_r1)
+      expect restore("ch --shelve --pages 4") == CommandResult {
+        exit_code: 1,
+        stdout: lines([
+          "a.pbm -> spares/p003-r1-2.pbm",
+          "fix.pbm -> p003.pbm",
+          "p003.pbm -> spares/p003-r1-4.pbm",
+          "pages 1 to 2: missing",
+          "page 3: revision 2",
+          "page 4: missing",
+        ]),
+        stderr: "tonelabel: ch/sketch.pbm: no label, or the picture has been altered\n",
+      }
+
+      expect_files([
+        ("p003.pbm", p3_r2),
+        ("sketch.pbm", altered),
+        ("spares/p003-r1-1.pbm", p3_r1),
+        ("spares/p003-r1-2.pbm", p3_r1),
+        ("spares/p003-r1-3.pbm", p3_r1),
+        ("spares/p003-r1-4.pbm", p3_r1),
+      ])
+    },
+  )
+}
+
+test "the shelf isn't read, and anything there takes up its name" with scenarios {
+  ignores_case = each(false, true)
+  with_folder([("a.pbm", p5_r1), ("b.pbm", p5_r2), ("p005-r1-4.pbm", "damaged")], () => {
+    write_file("ch/spares/p005-r1-1.pbm/readme.txt", "a folder\n")
+    scenarios.main_host().run_function(() => {
+      file_details.make_symlink("nothing", "ch/spares/p005-r1-2.pbm")
+    })
+
+    write_file("ch/spares/P005-R1-3.PBM", "damaged")
+    write_file("ch/spares/p005.pbm", p5_r4)
+    scenarios.main_host().edit_disk(disk => { disk.ignores_case = ignores_case })
+    expect restore("ch --shelve") == CommandResult {
+      exit_code: 2,
+      stdout: lines([
+        "a.pbm -> spares/p005-r1-{if ignores_case { 4 } else { 3 }}.pbm",
+        "b.pbm -> p005.pbm",
+        "page 5: revision 2",
+      ]),
+      stderr: "tonelabel: ch/p005-r1-4.pbm: it isn't a raw PBM (P4) file\n",
+    }
+  })
+}
+
+test "the shelf isn't made until a spare needs it" with scenarios {
+  with_folder([("a.pbm", p5_r1)], () => {
+    expect restore("ch --shelve").stdout == "a.pbm -> p005.pbm\npage 5: revision 1\n"
+    expect not has_shelf()
+
+    write_file("ch/b.pbm", p5_r2)
+    expect restore("ch").exit_code == 0 and not has_shelf()
+    expect restore("ch --shelve").stdout
+      == "p005-r1-1.pbm -> spares/p005-r1-1.pbm\npage 5: revision 2\n"
+  })
+}
+
+test "a shelf that isn't a folder is refused, but only with --shelve" with scenarios {
+  link: Path? = each(none, "old", "a.pbm", "nothing", ".", "..")
+  with_folder([("a.pbm", p5_r1), ("b.pbm", p5_r2)], () => {
+    scenarios.main_host().run_function(() => {
+      io.make_folders("ch/old")
+      match link {
+        some(target) => file_details.make_symlink(target, "ch/spares")
+        none => io.save("ch/spares", "to do\n")
+      }
+    })
+
+    refusal = CommandResult { exit_code: 2, stderr: "tonelabel: ch/spares: it isn't a folder\n" }
+    before = files()
+    expect restore("ch --shelve") == refusal and restore("ch/ --shelve") == refusal
+    expect files() == before
+    expect restore("ch")
+      == CommandResult { stdout: "a.pbm -> p005-r1-1.pbm\nb.pbm -> p005.pbm\npage 5: revision 2\n" }
+
+    // That holds even if nothing would go there.
+    scenarios.main_host().run_function(() => io.remove("ch/p005-r1-1.pbm"))
+    expect restore("ch --shelve") == refusal
+  })
+}
+
+test "a shelf that can't be listed is refused, but only with --shelve" with scenarios {
+  mode = each(0o000, 0o300)
+  with_folder([("a.pbm", p5_r1)], () => {
+    scenarios.main_host().run_function(() => file_details.make_folder("ch/spares", mode))
+    expect run_command("restore ch --shelve")
+      == CommandResult { exit_code: 2, stderr: "tonelabel: ch/spares: access is denied\n" }
+    expect run_command("restore ch")
+      == CommandResult { stdout: "a.pbm -> p005.pbm\npage 5: revision 1\n" }
+  })
+}
+
+test "the help describes --shelve" with scenarios {
+  with_folder([], () => {
+    expect run_command("restore --help").stdout
+      .contains("--shelve   move the spares into FOLDER/spares")
   })
 }
 

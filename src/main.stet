@@ -43,6 +43,7 @@ data Prices {
 
 data Restore {
   pages: PageCount?,  // expect pages 1 to N
+  shelve: Bool,       // move the spares into FOLDER/spares
   dry_run: Bool,      // print the report, but change nothing
 }
 
@@ -114,7 +115,7 @@ fn restore(path: Path, options: Restore) -> u8 {
   claim never uses files except [files.read, chapter.open, Chapter.rename]
   claim if options.dry_run { Chapter.rename never called }
 
-  var folder = chapter.open(path, options.dry_run)
+  var folder = chapter.open(path, options.dry_run, options.shelve)
   worst = read_labels(edit folder, path)
   (pages, renames) = folder.plan()
   if options.dry_run { print_renames(renames) } else { rename_and_print(folder, renames) }

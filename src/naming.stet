@@ -24,6 +24,8 @@ fn spare_path(label: Label, count: Int, is_shelved: Bool) -> Text {
   if is_shelved { "{shelf_name}/{spare_name(label, count)}" } else { spare_name(label, count) }
 }
 
+pub fn is_on_shelf(path: Str) -> Bool { path.starts_with("{shelf_name}/") }
+
 // The count isn't parsed, since it may be of any size.
 fn Labeled.has_spare_name(self) -> Bool {
   count = @name.strip_prefix(spare_prefix(@label))?.strip_suffix(".pbm") else return false
