@@ -111,6 +111,8 @@ pub fn Chapter.rename(self, renames: [Rename], edit made: List<Rename>) {
   claim if succeeds { io.sync returned _ and PageFile.rename never failed }
 
   // A run that was killed may have left a rename that isn't on the disk, and this one builds on it.
+  // A move's new folder has to be synced before its old one.
+  if @shelf is not none { io.sync(shelf_of(@folder)) }
   io.sync(@folder)
   var is_shelf_ready = false
   for move in naming.moves(renames, @holders) {

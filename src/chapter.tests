@@ -625,3 +625,58 @@ test "a page that's saved after it was read stops the run, unless its rename is 
   outcomes.dedup()
   expect outcomes == ["p003.pbm, exit 0", "z.pbm, exit 2", "p002-r1-1.pbm, exit 0", "z.pbm, exit 0"]
 }
+
+// The same tangle, where an earlier batch may have left a spare.
+fn with_tangle_to_shelve(has_earlier_spare: Bool, scene: fn(Files)) {
+  var shelved: Files = Map.of_pairs([("p001.pbm", p1_r1), ("p002.pbm", p2_r1)])
+  if has_earlier_spare { shelved["spares/p002-r1-1.pbm"] = unlabeled }
+  shelved["spares/p002-r1-{if has_earlier_spare { 2 } else { 1 }}.pbm"] = p2_r1_again
+  with_tangle(() => {
+    if has_earlier_spare {
+      scenarios.main_host().run_function(() => {
+        io.make_folders("ch/spares")
+        io.save("ch/spares/p002-r1-1.pbm", unlabeled)
+      })
+    }
+
+    scene(shelved)
+  })
+}
+
+test "a --shelve that follows a kill at any point finishes the job, and that lasts" with scenarios {
+  set_time_limit(120s)
+  has_earlier_spare = each(false, true)
+  var operation = 0, has_ended = false
+  while not has_ended {
+    operation += 1
+    for seed in 0..4 {
+      with_tangle_to_shelve(has_earlier_spare, shelved => {
+        (_, killed) = sim.pause_at_file_operation(
+          operation,
+          1m,
+          () => run_command("restore ch --shelve"),
+          sim.kill,
+        )
+        has_ended = killed is none
+        expect run_command("restore ch --shelve").exit_code == 0
+        cut_power(seed)
+        expect files() == shelved
+      })
+    }
+  }
+}
+
+test "a power cut loses no page, even if a killed run shelved it and never synced that"
+    with scenarios {
+  options = each("--shelve", "")
+  with_tangle(() => {
+    scenarios.main_host().run_function(() => {
+      io.make_folders("ch/spares")
+      io.rename_new("ch/z.pbm", "ch/spares/p002-r1-1.pbm", durable: false)
+    })
+
+    expect run_command("restore ch {options}").exit_code == 0
+    cut_power(each(0..8))
+    expect files().values().sorted() == tangle.values().sorted()
+  })
+}
