@@ -76,3 +76,6 @@
   So the last of them first gets a name like `p013-r2-differs.moving-1.pbm`, and leaves after the rest.
   While a file of the page's highest revision has such a name, `--shelve` says that its copies differ.
   That's the one case where the option changes the finals, since rules 9 and 10 come first.
+- If a file can't be read, `--shelve` leaves the spares of each page that has no final in the folder,
+  named as without the option. Otherwise the next run couldn't finish the job, as rule 9 requires. A
+  file that's read and found to be damaged doesn't count.

@@ -680,3 +680,74 @@ test "a power cut loses no page, even if a killed run shelved it and never synce
     expect files().values().sorted() == tangle.values().sorted()
   })
 }
+
+test "a page with no final stays off the shelf while a file can't be read" with scenarios {
+  with_folder([("a.pbm", p5_r1), ("b.pbm", p5_r2), ("c.pbm", p1_r1), ("p001.pbm", p2_r1)], () => {
+    scenarios.main_host().run_function(() => file_details.chmod("ch/p001.pbm", 0o200))
+    expected = CommandResult {
+      exit_code: 2,
+      stdout: lines([
+        "a.pbm -> spares/p005-r1-1.pbm",
+        "b.pbm -> p005.pbm",
+        "c.pbm -> p001-r1-1.pbm",
+        "page 1: revision 1, but p001.pbm is in the way",
+        "pages 2 to 4: missing",
+        "page 5: revision 2",
+      ]),
+      stderr: "tonelabel: ch/p001.pbm: access is denied\n",
+    }
+
+    expect run_command("restore ch --shelve --dry-run") == expected
+    expect run_command("restore ch --shelve") == expected
+
+    scenarios.main_host().run_function(() => file_details.chmod("ch/p001.pbm", 0o600))
+    expect restore("ch --shelve").stderr == ""
+    expect_files([
+      ("p001.pbm", p1_r1),
+      ("p002.pbm", p2_r1),
+      ("p005.pbm", p5_r2),
+      ("spares/p005-r1-1.pbm", p5_r1),
+    ])
+  })
+}
+
+test "a page whose name an unlabeled or damaged file has goes on the shelf" with scenarios {
+  (bytes, code) = each((unlabeled, 1), (p5_r4[..20], 2))
+  with_folder([("a.pbm", p5_r1), ("p005.pbm", bytes)], () => {
+    restored = restore("ch --shelve")
+    expect restored.exit_code == code
+    expect restored.stdout
+      == "a.pbm -> spares/p005-r1-1.pbm\npage 5: revision 1, but p005.pbm is in the way\n"
+    expect_files([("p005.pbm", bytes), ("spares/p005-r1-1.pbm", p5_r1)])
+  })
+}
+
+test "whatever fails during --shelve, no page is lost, and what's reported lasts" with scenarios {
+  set_time_limit(120s)
+  (has_earlier_spare, count) = each((false, 1), (true, 2))
+  with_tangle_to_shelve(has_earlier_spare, shelved => {
+    first = simulate(() => run_command("restore ch --shelve"))
+    cut_power(Sim.below(4))
+    expect_reported_renames(first.stdout)
+    if first.exit_code == 0 { expect files() == shelved }
+
+    // A run that can't read a file goes on without it, which changes which copy is page 2's final.
+    var expected = copy shelved
+    if files().get("p002.pbm") == p2_r1_again {
+      expect first.stderr.starts_with("tonelabel: ch/p001.pbm: ")
+      (expected["p002.pbm"], expected["spares/p002-r1-{count}.pbm"]) = (p2_r1_again, p2_r1)
+    }
+
+    // A move between folders that's cut off can leave both names, and the spare is then shelved
+    // twice.
+    if files().has("z.pbm") and files().has("spares/p002-r1-{count}.pbm") {
+      expect not first.stdout.contains("z.pbm")
+      expected["spares/p002-r1-{count + 1}.pbm"] = p2_r1_again
+    }
+
+    expect files().values().sorted() == expected.values().sorted()
+    expect run_command("restore ch --shelve").exit_code == 0
+    cut_power(0)
+    expect files() == expected
+  })
+}

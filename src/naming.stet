@@ -14,6 +14,9 @@ pub data Rename { from: Text, to: Text }
 // The folder that `--shelve` puts the spares in.
 pub const shelf_name = "spares"
 
+// The names that are taken on the shelf, and whether a file in the folder couldn't be read.
+pub data Shelving { taken: Set<Text>, has_unread_file: Bool = false }
+
 pub fn final_name(page: u16) -> Text { "p{page.zero_pad(3)}.pbm" }
 
 fn spare_prefix(label: Label) -> Text { "p{label.page.zero_pad(3)}-r{label.revision}-" }
@@ -107,15 +110,9 @@ spec fn is_judged_fairly(page: Page, files: [Labeled], others: Set<Text>) -> Boo
     }
 }
 
-// Returns the finals' renames, and then the spares'. If the spares are to be shelved, `shelf` has
-// the names that are taken there.
-pub fn renames(
-  files: [Labeled],
-  pages: [Page],
-  others: Set<Text>,
-  shelf: Set<Text>?,
-) -> List<Rename> {
-  claim every rename in result { is_true_to_label(rename, files, pages, shelf is not none) }
+// Returns the finals' renames, and then the spares'.
+pub fn renames(files: [Labeled], pages: [Page], others: Set<Text>, shelving: Shelving?) -> List<Rename> {
+  claim every rename in result { is_true_to_label(rename, files, pages, shelving is not none) }
 
   var planned = List<Rename>(), finals = Set<Text>()
   for page in pages {
@@ -126,10 +123,22 @@ pub fn renames(
   }
 
   spares = files.filter(file => not finals.has(file.name))
-  if shelf is some(taken) { return planned + name_spares(spares, taken, true) }
+  Shelving { taken, has_unread_file } = shelving else return planned + name_in_place(spares, others)
 
+  // No run reads the shelf. So a page with no final stays off it while an unread file might yet
+  // give the page its name back, or be a rival of what would go there.
+  undecided = Set.of(
+    pages.filter(page => has_unread_file and page.outcome is not :final(_)).map(page => page.label.page)
+  )
+
+  staying = spares.filter(file => undecided.has(file.label.page))
+  leaving = spares.filter(file => not undecided.has(file.label.page))
+  planned + name_in_place(staying, others) + name_spares(leaving, taken, true)
+}
+
+fn name_in_place(spares: [Labeled], others: Set<Text>) -> List<Rename> {
   kept = Set.of(spares.filter(file => file.has_spare_name()).map(file => file.name))
-  planned + name_spares(spares.filter(file => not kept.has(file.name)), kept.union(others), false)
+  name_spares(spares.filter(file => not kept.has(file.name)), kept.union(others), false)
 }
 
 // In order, each takes the lowest count whose name is free.
@@ -150,7 +159,7 @@ spec fn is_true_to_label(
   rename: Rename,
   files: [Labeled],
   pages: [Page],
-  is_shelved: Bool,
+  is_shelving: Bool,
 ) -> Bool {
   (any page in pages {
     page.outcome is :final(name)
@@ -158,8 +167,10 @@ spec fn is_true_to_label(
       and rename.to == final_name(page.label.page)
   })
     or any file in files {
-      file.name == rename.from
-        and any count: Int { rename.to == spare_path(file.label, count, is_shelved) }
+      file.name == rename.from and any count: Int {
+        rename.to == spare_name(file.label, count)
+          or (is_shelving and rename.to == spare_path(file.label, count, true))
+      }
     }
 }
 

@@ -7,7 +7,7 @@ fn renames_of(all: [Item], shelve: Bool) -> List<Rename> {
   others = Set.of(items.filter(item => item.label is none).map(item => item.name))
   pictures = Map.of(items, item => (item.name, item.picture))
   pages = judge_pages(files, others, (a, b) => pictures[a] == pictures[b])
-  renames(files, pages, others, if shelve { shelf } else { none })
+  renames(files, pages, others, if shelve { Shelving { taken: shelf } } else { none })
 }
 
 test "the names are those of the plain rules, and a second run renames nothing" (seed: u32) {
