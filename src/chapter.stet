@@ -104,10 +104,11 @@ fn Chapter.reopen(self, file: Str, name: Str) -> PageFile {
 
 pub fn Chapter.plan(self) -> (List<Page>, List<Rename>) {
   others = Set.of(@holders.filter((_, holder) => not @as_read.has(holder)).keys())
-  pages = naming.judge_pages(@labeled, others, (first, second) => {
+  var pages = naming.judge_pages(@labeled, others, (first, second) => {
     @reopen(first, first).has_same_picture(@reopen(second, second))
   })
 
+  if @shelving is not none { pages = naming.heed_marks(pages, @labeled) }
   (pages, naming.renames(@labeled, pages, others, @shelving))
 }
 

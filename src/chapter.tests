@@ -22,6 +22,8 @@ const p3_r2 = page("BFHICNCBEEEHIJEAHD@@@H@@@H")
 const p5_r1 = page("FBC@ND@BMLEHDFB@@@@@@@@@@H")
 const p5_r2 = page("BE@IBH@@GHGHIJE@H@@@@@@@@H")
 const p5_r4 = page("GHBI@BHLMHMJLBA@HD")
+const p13_r2 = page("FAC@LB@JLBONAJGADD@@@@@@@H")
+const p13_r2_redrawn = page("FAAALC@BLBONIJGADD@@@@@@@H".pad_end(92, '@') + "`")
 const unlabeled = page("")
 
 fn with_folder(files: [(Str, [u8])], scene: fn()) {
@@ -133,13 +135,12 @@ test "names that are in a ring or are swapped are put right" with scenarios {
 }
 
 test "a page whose newest copies differ has no final" with scenarios {
-  p13_r2 = page("FAC@LB@JLBONAJGADD@@@@@@@H")
   with_folder(
     [
       ("a.pbm", concat([page("DLFDDMJJCDBBDFF@@@@@@H", "P4\n# saved again\n32 24\n"), "tail"])),
       ("p012.pbm", page("DLFDDMJJCDBBDFF@@@@@@H")),
       ("b.pbm", p13_r2),
-      ("p013.pbm", page("FAAALC@BLBONIJGADD@@@@@@@H".pad_end(92, '@') + "`")),
+      ("p013.pbm", p13_r2_redrawn),
       ("p013-r2-2.pbm", p13_r2),
     ],
     () => {
@@ -749,5 +750,58 @@ test "whatever fails during --shelve, no page is lost, and what's reported lasts
     expect run_command("restore ch --shelve").exit_code == 0
     cut_power(0)
     expect files() == expected
+  })
+}
+
+const dispute: [(Str, [u8])] = [("a.pbm", p13_r2), ("b.pbm", p13_r2_redrawn)]
+
+const shelved_dispute: [(Str, [u8])] = [
+  ("spares/p013-r2-1.pbm", p13_r2),
+  ("spares/p013-r2-2.pbm", p13_r2_redrawn),
+]
+
+test "all of a page's differing copies are shelved" with scenarios {
+  with_folder(dispute, () => {
+    expect restore("ch --shelve") == CommandResult {
+      exit_code: 1,
+      stdout: lines([
+        "a.pbm -> spares/p013-r2-1.pbm",
+        "b.pbm -> spares/p013-r2-2.pbm",
+        "page 13: revision 2, but its copies differ",
+      ]),
+    }
+
+    expect_files(shelved_dispute)
+  })
+}
+
+test "a kill at any point never leaves a differing copy to become the final" with scenarios {
+  set_time_limit(120s)
+  var operation = 0, has_ended = false
+  while not has_ended {
+    operation += 1
+    with_folder(dispute, () => {
+      (_, killed) = sim.pause_at_file_operation(
+        operation,
+        1m,
+        () => run_command("restore ch --shelve"),
+        sim.kill,
+      )
+      has_ended = killed is none
+      expect run_command("restore ch --shelve").exit_code == 1
+      cut_power(0)
+      expect_files(shelved_dispute)
+    })
+  }
+}
+
+test "a marked copy counts only with --shelve, and keeps its mark while a file can't be read"
+    with scenarios {
+  with_folder([("p013-r2-differs.moving-1.pbm", p13_r2), ("z.pbm", p1_r1)], () => {
+    scenarios.main_host().run_function(() => file_details.chmod("ch/z.pbm", 0o200))
+    expect run_command("restore ch --shelve").stdout
+      == "page 13: revision 2, but its copies differ\n"
+    expect run_command("restore ch").stdout
+      == "p013-r2-differs.moving-1.pbm -> p013.pbm\npage 13: revision 2\n"
   })
 }

@@ -9,7 +9,8 @@ pub type Outcome = final(name: Text) | copies_differ | in_the_way
 // A page's highest revision, and which file is its final or why none is.
 pub data Page { label: Label, outcome: Outcome }
 
-pub data Rename { from: Text, to: Text }
+// With a `mark`, the file takes a waiting name that begins with it, before any other file moves.
+pub data Rename { from: Text, to: Text, mark: Text? = none }
 
 // The folder that `--shelve` puts the spares in.
 pub const shelf_name = "spares"
@@ -34,6 +35,11 @@ fn Labeled.has_spare_name(self) -> Bool {
   count = @name.strip_prefix(spare_prefix(@label))?.strip_suffix(".pbm") else return false
   count.get(0) is some('1'..='9') and count.bytes.all(byte => byte.is_digit())
 }
+
+fn mark_for(label: Label) -> Text { "{spare_prefix(label)}differs" }
+
+// Whether a run that was shelving this file found that its copies differ.
+fn Labeled.is_marked(self) -> Bool { @name.starts_with("{mark_for(@label)}.moving-") }
 
 // Returns the pages from the lowest to the highest. `others` has the names that belong to anything
 // but a labeled file, and `are_alike` says whether two files have the same picture.
@@ -110,8 +116,23 @@ spec fn is_judged_fairly(page: Page, files: [Labeled], others: Set<Text>) -> Boo
     }
 }
 
+// A marked file's rivals may be on the shelf already, so its page still has no final.
+pub fn heed_marks(pages: [Page], files: [Labeled]) -> List<Page> {
+  marked = Set.of(files.filter(file => file.is_marked()).map(file => file.label))
+  pages.map(page => if marked.has(page.label) {
+    Page { ..page, outcome: :copies_differ }
+  } else {
+    page
+  })
+}
+
 // Returns the finals' renames, and then the spares'.
-pub fn renames(files: [Labeled], pages: [Page], others: Set<Text>, shelving: Shelving?) -> List<Rename> {
+pub fn renames(
+  files: [Labeled],
+  pages: [Page],
+  others: Set<Text>,
+  shelving: Shelving?,
+) -> List<Rename> {
   claim every rename in result { is_true_to_label(rename, files, pages, shelving is not none) }
 
   var planned = List<Rename>(), finals = Set<Text>()
@@ -128,12 +149,29 @@ pub fn renames(files: [Labeled], pages: [Page], others: Set<Text>, shelving: She
   // No run reads the shelf. So a page with no final stays off it while an unread file might yet
   // give the page its name back, or be a rival of what would go there.
   undecided = Set.of(
-    pages.filter(page => has_unread_file and page.outcome is not :final(_)).map(page => page.label.page)
+    pages
+      .filter(page => has_unread_file and page.outcome is not :final(_))
+      .map(page => page.label.page)
   )
 
-  staying = spares.filter(file => undecided.has(file.label.page))
+  staying = spares.filter(file => undecided.has(file.label.page) and not file.is_marked())
   leaving = spares.filter(file => not undecided.has(file.label.page))
-  planned + name_in_place(staying, others) + name_spares(leaving, taken, true)
+  planned + name_in_place(staying, others) + shelve(leaving, pages, taken)
+}
+
+// If a run stopped with one file of a page left, the next would make that its final. So where the
+// newest copies differ, the last of them is marked, and it leaves after all the page's other files.
+fn shelve(spares: [Labeled], pages: [Page], taken: Set<Text>) -> List<Rename> {
+  in_order = spares.sorted_by(file => (file.label.revision, file.is_marked()))
+  var planned = name_spares(in_order, taken, true)
+  var to_mark = Set.of(pages.filter(page => page.outcome is :copies_differ).map(page => page.label))
+  for i, file in reverse in_order {
+    if to_mark.swap_remove(file.label) and not file.is_marked() {
+      planned[i].mark = mark_for(file.label)
+    }
+  }
+
+  planned
 }
 
 fn name_in_place(spares: [Labeled], others: Set<Text>) -> List<Rename> {
@@ -186,6 +224,12 @@ pub data Move { file: Text, from: Text, to: Text, is_last: Bool }
 pub fn moves(planned: [Rename], holders: Map<Text, Text>) -> List<Move> {
   var all = List<Move>(), moved = Map<Text, Text>()
   for rename in planned {
+    mark = rename.mark else continue
+    moved[rename.from] = waiting_name(mark, holders)
+    all.push(Move { file: rename.from, from: rename.from, to: moved[rename.from], is_last: false })
+  }
+
+  for rename in planned {
     if holders.get(rename.to) is some(holder) and not moved.has(holder) {
       moved[holder] = waiting_name(holder, holders)
       all.push(Move { file: holder, from: holder, to: moved[holder], is_last: false })
@@ -198,10 +242,10 @@ pub fn moves(planned: [Rename], holders: Map<Text, Text>) -> List<Move> {
   all
 }
 
-fn waiting_name(old_name: Str, holders: Map<Text, Text>) -> Text {
+fn waiting_name(start: Str, holders: Map<Text, Text>) -> Text {
   var count = 1
   loop {
-    name = "{old_name}.moving-{count}.pbm"
+    name = "{start}.moving-{count}.pbm"
     if not holders.has(name.lower_ascii()) { return name }
     count += 1
   }

@@ -6,21 +6,20 @@ fn renames_of(all: [Item], shelve: Bool) -> List<Rename> {
   files = items.filter_map(item => Labeled { name: item.name, label: try item.label })
   others = Set.of(items.filter(item => item.label is none).map(item => item.name))
   pictures = Map.of(items, item => (item.name, item.picture))
-  pages = judge_pages(files, others, (a, b) => pictures[a] == pictures[b])
+  var pages = judge_pages(files, others, (a, b) => pictures[a] == pictures[b])
+  if shelve { pages = heed_marks(pages, files) }
   renames(files, pages, others, if shelve { Shelving { taken: shelf } } else { none })
 }
 
 test "the names are those of the plain rules, and a second run renames nothing" (seed: u32) {
   (items, shelve) = (random_folder(seed), each(false, true))
   restored = plain_names.restored(items, shelve)
-  var expected = List<Rename>()
+  var expected = List<(Text, Text)>()
   for i, item in items {
-    if item.name != restored[i].name {
-      expected.push(Rename { from: item.name, to: restored[i].name })
-    }
+    if item.name != restored[i].name { expected.push((item.name, restored[i].name)) }
   }
 
-  expect renames_of(items, shelve).sorted_by(rename => rename.from) == expected
+  expect renames_of(items, shelve).map(rename => (rename.from, rename.to)).sorted() == expected
   expect renames_of(restored.sorted_by(item => item.name), shelve).is_empty()
 }
 
@@ -45,24 +44,24 @@ expect final_name(0) == "p000.pbm" and final_name(65_535) == "p65535.pbm"
 expect spare_name(Label { page: 1000, revision: 0 }, 10) == "p1000-r0-10.pbm"
 
 test "each move is to a free name, and a run that stops anywhere ends the same" (seed: u32) {
-  start = random_folder(seed)
+  (start, shelve) = (random_folder(seed), each(false, true))
 
   // These are kept in their first order, so that a file is known by its place.
   var items = copy start
-  for move in moves(renames_of(start, false), Map.of(start, item => (item.name, item.name))) {
+  for move in moves(renames_of(start, shelve), Map.of(start, item => (item.name, item.name))) {
     expect not items.any(item => item.name == move.to)
     at = start.find_where(item => item.name == move.file) else panic("no such file")
     expect items[at].name == move.from and items[at].label is not none
     items[at].name = move.to
 
     rest =
-      Map.of(renames_of(items.sorted_by(item => item.name), false), next => (next.from, next.to))
+      Map.of(renames_of(items.sorted_by(item => item.name), shelve), next => (next.from, next.to))
     expect move.is_last == not rest.has(move.to)
     expect items.map(item => Item { ..item, name: rest.get(item.name) else item.name })
-      == plain_names.restored(start, false)
+      == plain_names.restored(start, shelve)
   }
 
-  expect items == plain_names.restored(start, false)
+  expect items == plain_names.restored(start, shelve)
 }
 
 expect waiting_name("P001.PBM", Map.of_pairs([("p001.pbm.moving-1.pbm", "P001.PBM.moving-1.pbm")]))
