@@ -546,7 +546,15 @@ test "it works on a disk that can't sync a folder, or can't refuse to replace a 
 }
 
 test "two runs at once act as if one ran after the other" with scenarios {
-  (first, second) = each(("", ""), ("", "--dry-run"), ("--dry-run", ""))
+  (first, second) = each(
+    ("", ""),
+    ("", "--dry-run"),
+    ("--dry-run", ""),
+    ("--shelve", "--shelve"),
+    ("--shelve", ""),
+    ("--shelve", "--shelve --dry-run"),
+  )
+
   with_tangle(() => scenarios.check_concurrent("restore ch {first}", "restore ch {second}"))
 }
 
@@ -583,7 +591,7 @@ test "a write and a restore at once never cost a page, whichever is held up" wit
 
 // Has another program save a file before each of a run's file operations in turn, and passes on the
 // run's result and the files as they were just after the save.
-fn save_during_restore(name: Str, bytes: [u8], check: fn(CommandResult, Files)) {
+fn save_during_restore(name: Str, bytes: [u8], options: Str = "", check: fn(CommandResult, Files)) {
   var operation = 0, has_ended = false
   while not has_ended {
     operation += 1
@@ -591,9 +599,13 @@ fn save_during_restore(name: Str, bytes: [u8], check: fn(CommandResult, Files)) 
       (restored, saved) = sim.pause_at_file_operation(
         operation,
         1m,
-        () => run_command("restore ch"),
+        () => run_command("restore ch {options}"),
         _ => {
-          scenarios.main_host().run_function(() => io.save("ch/{name}", bytes))
+          scenarios.main_host().run_function(() => {
+            if naming.is_on_shelf(name) { io.make_folders("ch/spares") }
+            io.Folder.open_to_edit("ch").save(name, bytes)
+          })
+
           files()
         },
       )
@@ -803,5 +815,14 @@ test "a marked copy counts only with --shelve, and keeps its mark while a file c
       == "page 13: revision 2, but its copies differ\n"
     expect run_command("restore ch").stdout
       == "p013-r2-differs.moving-1.pbm -> p013.pbm\npage 13: revision 2\n"
+  })
+}
+
+test "another program's save is never replaced by --shelve, even on the shelf" with scenarios {
+  set_time_limit(120s)
+  name = each("z.pbm", "spares/p002-r1-1.pbm")
+  save_during_restore(name, p3_r1, "--shelve", (_, after_save) => {
+    expect files().values().sorted() == after_save.values().sorted()
+    if name != "z.pbm" { expect files()[name] == p3_r1 }
   })
 }

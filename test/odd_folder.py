@@ -1,5 +1,5 @@
 #!/usr/bin/env python3
-"""Runs the built program's restore on odd names and files, on a long ring, and beside other runs."""
+"""Runs the built program's restore on odd names and files, on a long ring, with a shelf, and beside other runs."""
 import fcntl
 import os
 import subprocess
@@ -82,6 +82,45 @@ def check_ring_with_three_runs():
     assert contents_of("ring") == pages
 
 
+def check_shelving_batches():
+    # The longest name is the copy that gets marked, since page 2's copies differ.
+    old, new, other = labeled(1, 1), labeled(1, 2), labeled(2, 1)
+    labeled(2, 2)
+    redrawn = labeled(2, 1)
+    longest = "x" * 251 + ".pbm"
+    fill("a chapter", {"a.pbm": old, "b.pbm": new, "c.pbm": other, longest: redrawn})
+    report = (
+        "a.pbm -> spares/p001-r1-1.pbm\nb.pbm -> p001.pbm\nc.pbm -> spares/p002-r1-1.pbm\n"
+        f"{longest} -> spares/p002-r1-2.pbm\n"
+        "page 1: revision 2\npage 2: revision 1, but its copies differ\n"
+    )
+    assert run("restore", "a chapter/", "--shelve", "--dry-run") == (1, report, "")
+    assert not os.path.lexists("a chapter/spares")
+    assert run("restore", "a chapter/", "--shelve") == (1, report, "")
+
+    for i in range(200):
+        Path("a chapter", f"batch {i:03}.pbm").write_bytes(old + b"%d" % i)
+    results = [finish(process) for process in [start("restore", "a chapter", "--shelve") for _ in range(3)]]
+    assert sorted((code, output.count(" -> ")) for code, output, _ in results) == [(0, 0), (0, 0), (0, 200)]
+    assert sorted(os.listdir("a chapter")) == ["p001.pbm", "spares"]
+    assert contents_of("a chapter/spares") == {
+        "p001-r1-1.pbm": old,
+        "p002-r1-1.pbm": other,
+        "p002-r1-2.pbm": redrawn,
+        **{f"p001-r1-{i + 2}.pbm": old + b"%d" % i for i in range(200)},
+    }
+
+
+def check_odd_shelves():
+    page = labeled(1, 1)
+    for folder, make in [("a pipe", os.mkfifo), ("a link", lambda path: os.symlink("../a pipe", path))]:
+        fill(folder, {"a.pbm": page, "b.pbm": page})
+        make(f"{folder}/spares")
+        refusal = f"tonelabel: {folder}/spares: it isn't a folder\n"
+        assert run("restore", folder, "--shelve") == (2, "", refusal)
+        assert sorted(os.listdir(folder)) == ["a.pbm", "b.pbm", "spares"]
+
+
 def check_waiting_for_a_write():
     page = labeled(1, 1)
     fill("busy", {"a.pbm": page})
@@ -101,4 +140,6 @@ sample.save("sample.pbm", (tone | lines for tone, lines in zip(sample.tone, samp
 check_odd_names()
 check_odd_files()
 check_ring_with_three_runs()
+check_shelving_batches()
+check_odd_shelves()
 check_waiting_for_a_write()
