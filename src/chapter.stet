@@ -116,6 +116,10 @@ pub fn Chapter.plan(self) -> (List<Page>, List<Rename>) {
 pub fn Chapter.rename(self, renames: [Rename], edit made: List<Rename>) {
   claim never uses files except [files.read, io.sync, io.make_folders, PageFile.rename]
   claim before PageFile.rename(_, _) { io.sync returned _ and PageFile.rename never failed }
+  claim before io.make_folders(path, durable) {
+    identical(path, shelf_of(@folder)) and durable and PageFile.rename never failed
+  }
+
   claim if succeeds { io.sync returned _ and PageFile.rename never failed }
 
   // A run that was killed may have left a rename that isn't on the disk, and this one builds on it.

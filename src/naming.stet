@@ -118,6 +118,18 @@ spec fn is_judged_fairly(page: Page, files: [Labeled], others: Set<Text>) -> Boo
 
 // A marked file's rivals may be on the shelf already, so its page still has no final.
 pub fn heed_marks(pages: [Page], files: [Labeled]) -> List<Page> {
+  claim result.size == pages.size
+  claim every i, page in result {
+    page == pages[i] or (page.label == pages[i].label and page.outcome is :copies_differ)
+  }
+
+  // No file that's marked becomes a final, and nor does a copy of it.
+  claim every page in result {
+    every file in files {
+      if file.is_marked() and file.label == page.label { page.outcome is :copies_differ }
+    }
+  }
+
   marked = Set.of(files.filter(file => file.is_marked()).map(file => file.label))
   pages.map(page => if marked.has(page.label) {
     Page { ..page, outcome: :copies_differ }
@@ -135,33 +147,74 @@ pub fn renames(
 ) -> List<Rename> {
   claim every rename in result { is_true_to_label(rename, files, pages, shelving is not none) }
 
-  var planned = List<Rename>(), finals = Set<Text>()
+  // No spare is left among the finals, unless a file couldn't be read.
+  claim if shelving is some(shelf) and not shelf.has_unread_file {
+    every file in files {
+      is_a_final(file, pages)
+        or any rename in result { names_spare(rename, file, shelf.taken, true) }
+    }
+  }
+
+  var planned = List<Rename>()
   for page in pages {
     :final(from) = page.outcome else continue
-    finals.add(from)
     to = final_name(page.label.page)
     if from != to { planned.push(Rename { from, to }) }
   }
 
-  spares = files.filter(file => not finals.has(file.name))
+  spares = find_spares(files, pages)
   Shelving { taken, has_unread_file } = shelving else return planned + name_in_place(spares, others)
 
   // No run reads the shelf. So a page with no final stays off it while an unread file might yet
   // give the page its name back, or be a rival of what would go there.
-  undecided = Set.of(
-    pages
-      .filter(page => has_unread_file and page.outcome is not :final(_))
-      .map(page => page.label.page)
-  )
-
+  undecided_pages = pages.filter(page => has_unread_file and page.outcome is not :final(_))
+  undecided = Set.of(undecided_pages.map(page => page.label.page))
   staying = spares.filter(file => undecided.has(file.label.page) and not file.is_marked())
   leaving = spares.filter(file => not undecided.has(file.label.page))
   planned + name_in_place(staying, others) + shelve(leaving, pages, taken)
 }
 
+fn find_spares(files: [Labeled], pages: [Page]) -> List<Labeled> {
+  claim every file in result { files.has(file) }
+  claim every file in result { not is_a_final(file, pages) }
+  claim every file in files { is_a_final(file, pages) or result.has(file) }
+
+  var finals = Set<Text>()
+  for i, page in pages {
+    invariant every earlier in pages[..i] {
+      if earlier.outcome is :final(name) { finals.has(name) }
+    }
+
+    if page.outcome is :final(name) { finals.add(name) }
+  }
+
+  files.filter(file => not finals.has(file.name))
+}
+
+spec fn is_a_final(file: Labeled, pages: [Page]) -> Bool {
+  any page in pages { page.outcome is :final(name) and name == file.name }
+}
+
+fn name_in_place(spares: [Labeled], others: Set<Text>) -> List<Rename> {
+  claim every rename in result {
+    any file in spares { names_spare(rename, file, others, false) }
+  }
+
+  kept = Set.of(spares.filter(file => file.has_spare_name()).map(file => file.name))
+  name_spares(spares.filter(file => not kept.has(file.name)), kept.union(others), false)
+}
+
 // If a run stopped with one file of a page left, the next would make that its final. So where the
 // newest copies differ, the last of them is marked, and it leaves after all the page's other files.
 fn shelve(spares: [Labeled], pages: [Page], taken: Set<Text>) -> List<Rename> {
+  claim every rename in result {
+    any file in spares { names_spare(rename, file, taken, true) }
+  }
+
+  claim every file in spares {
+    any rename in result { names_spare(rename, file, taken, true) }
+  }
+
   in_order = spares.sorted_by(file => (file.label.revision, file.is_marked()))
   var planned = name_spares(in_order, taken, true)
   var to_mark = Set.of(pages.filter(page => page.outcome is :copies_differ).map(page => page.label))
@@ -174,13 +227,11 @@ fn shelve(spares: [Labeled], pages: [Page], taken: Set<Text>) -> List<Rename> {
   planned
 }
 
-fn name_in_place(spares: [Labeled], others: Set<Text>) -> List<Rename> {
-  kept = Set.of(spares.filter(file => file.has_spare_name()).map(file => file.name))
-  name_spares(spares.filter(file => not kept.has(file.name)), kept.union(others), false)
-}
-
 // In order, each takes the lowest count whose name is free.
 fn name_spares(spares: [Labeled], taken: Set<Text>, is_shelved: Bool) -> List<Rename> {
+  claim result.size == spares.size
+  claim every i, file in spares { names_spare(result[i], file, taken, is_shelved) }
+
   var planned = List<Rename>(), counts = Map<Label, Int>()
   for file in spares {
     edit count = counts.get_or_insert(file.label, 0)
@@ -190,6 +241,14 @@ fn name_spares(spares: [Labeled], taken: Set<Text>, is_shelved: Bool) -> List<Re
   }
 
   planned
+}
+
+// Whether it gives this file a spare's name for its label, and one that isn't taken.
+spec fn names_spare(rename: Rename, file: Labeled, taken: Set<Text>, is_shelved: Bool) -> Bool {
+  rename.from == file.name and any count: Int {
+    rename.to == spare_path(file.label, count, is_shelved)
+      and not taken.has(spare_name(file.label, count))
+  }
 }
 
 // Whether it gives a page's final that page's name, or a labeled file a spare's name for its label.
