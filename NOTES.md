@@ -70,8 +70,6 @@
 - `--dry-run` doesn't foresee that a rename would fail, as in a folder that can't be written.
 - With `--shelve`, a `spares` that isn't a folder, or can't be listed, is refused before any page is
   read, even if there are no spares. A name there is taken by anything that has it, even a broken link.
-- A power cut during a move to `spares` can leave that spare under both names. The next run shelves
-  it again, under the next count, since `restore` never removes a file.
 - A `--shelve` run that's stopped mustn't leave one of a page's differing copies to become its final.
   So the last of them first gets a name like `p013-r2-differs.moving-1.pbm`, and leaves after the rest.
   While a file of the page's highest revision has such a name, `--shelve` says that its copies differ.
