@@ -53,3 +53,53 @@
   recover from a crash in between.
 - **Other hard links keep the old label, and revisions add up.** A hundred revisions of a small page
   changed 421 pixels, none of which was protected at first. Neither seems harmful.
+
+## 2027-01-07: independent review of `restore` and `--shelve`
+
+### What was tried
+- About 17,700 generated folders, against a separate model written from the two tickets: rings, rival
+  copies, links, folders, damaged files and earlier shelves. Every report, exit code, dry run and name
+  agreed, and no second run renamed anything.
+- About 14,000 runs that were stopped at a rename, by a kill or an error, and then run again. Also a
+  failure at each read and each sync of one run, a disk that renames as NFS does, and 300 races of a
+  `write` with `--shelve`. No file was lost or altered.
+- About 2,000 odd file names, odd names and paths for the folder, odd paths for `prices --out`, and file
+  times from 1901 to 2446. Shelving 200 full pages, or 5,000 small ones beside 100,000, took under 2 s.
+- Each gap that README.md and NOTES.md name for `--shelve`. Power cuts and disks that ignore capitals
+  weren't tried, and the prices and the search weren't checked again.
+
+### Bugs
+1. **A revision that's saved during `--shelve` can go on the shelf for good, while an older one stays
+   the final.** The folder has page 1 at revision 1 in a.pbm, and at revision 2 in p001.pbm. Start
+   `restore --shelve`, and rename revision 3 over a.pbm while a.pbm is being flushed to the disk. Then
+   run it again, which is README.md's remedy for a save during a run. Revision 3 should end up as
+   p001.pbm, as it does without the option, or else a run should say that something is wrong. Both runs
+   exited with 0 and said "page 1: revision 2", and revision 3 stayed in spares/p001-r1-1.pbm. That
+   happened to 65 of 200 saves spread evenly over a run of 10 ms, on full pages that had just been
+   copied in. To see it every time, run it under
+   `strace -f -e inject=fsync:delay_exit=2000000:when=3`, and save after a second.
+2. **After a stopped `--shelve`, no run says that the first or last page has no final.** The folder has
+   page 1 at revision 3 in a.pbm and revision 2 in d.pbm, and differing copies of page 2, revision 1, in
+   b.pbm and c.pbm. Stop `restore --shelve` at d.pbm's move, by a kill, Ctrl-C or a full disk, as with
+   `strace -f -e inject=renameat2:signal=KILL:when=5`. Then run it again. By rule 9 that finishes the
+   job, so one of the runs should say "page 2: revision 1, but its copies differ". An unbroken run does,
+   with exit code 1, and so does the second run without the option. The killed run printed nothing. The
+   second listed only page 1 and exited with 0, so a chapter that lacks its last page passes as whole.
+   This is close to the open question in NOTES.md, but there the user has been told once.
+
+### Findings for the owner to decide
+- **The shelf isn't read, so an older revision can become a final with exit code 0.** p002.pbm was at
+  revision 5, and a differing copy arrived, so both were shelved. Revision 1 came in the next batch and
+  became p002.pbm. Simply running `--shelve` twice also turns exit code 1 into 0 if the page with no final
+  is the first or the last, unless `--pages` is given.
+- **A file that's still being copied in can send a newer page to the shelf.** Half of revision 1 was in
+  p002.pbm, so it counted as damaged and in the way, and revision 5 was shelved, with exit code 2. Once
+  the copy had finished, the next run kept revision 1 as the final and exited with 0.
+- **Leaving out `--shelve` after a stopped `--shelve` can make a final of a differing copy.**
+  p002-r1-differs.moving-1.pbm became p002.pbm with exit code 0, while its rival was on the shelf.
+- **A header whose last line ends in a carriage return and a line feed shifts the picture.** The line
+  feed is taken for pixels, so a labeled page under `P4\r\n800 800\r\n` has "no label". The PBM format
+  allows just one byte there, so that's fair, but README.md said that such headers were tested.
+- **A report that can't be written may be lost without a word.** With its output sent to a full disk, a
+  `restore` that had found differing copies renamed the files and exited with 1, with no message. One that
+  would have exited with 0 gave a message and 101, which isn't one of README.md's codes. So did `read`.
