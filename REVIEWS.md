@@ -103,3 +103,46 @@
 - **A report that can't be written may be lost without a word.** With its output sent to a full disk, a
   `restore` that had found differing copies renamed the files and exited with 1, with no message. One that
   would have exited with 0 gave a message and 101, which isn't one of README.md's codes. So did `read`.
+
+## 2027-01-07: second review since `--shelve`, of what the last one left out
+
+### What was tried
+- Disks that ignore capitals, on the simulated machine: 4,000 generated folders, with and without
+  `--shelve`. Dry runs agreed with real ones, the option changed no final, and no second run renamed
+  anything.
+- Power cuts, also simulated: 100 folders, with a kill and then a cut at each file operation, some after
+  a second kill or on a disk that renames as NFS does. No file was lost, and the next run always gave the
+  finals of an unbroken one.
+- The prices and the search, against a separate model: 1,200 pages of angled, dithered and sand tone,
+  with gradients and short strokes across strip edges. Each price, refusal and lowest cost agreed.
+- About 6,700 runs of all four commands with a failing system call. None lost or tore a file, or gave
+  a wrong answer without an error.
+- `write` on odd paths, names and links, on its own streams, with signals and 30 at once. Also `restore`
+  of a shelf, and 800 races of a `write` with a `restore` that swaps two names. Pages of 800 × 4,000,000
+  and 40,000 × 56,000 took under 5 s each. No real NFS disk, second user or real scan was tried.
+
+The last review's two bugs are still open, since no code has changed.
+
+### Bug
+1. **A `write` that's under way when `restore` renames its page can put the label on another page.** The
+   folder ch has page 2, revision 1, in p001.pbm, and page 1, revision 1, in p002.pbm. Start
+   `write ch/p001.pbm --page 2 --revision 2` under `strace -f -e inject=flock:delay_enter=2000000:when=1`,
+   and run `restore ch` a second later. The write has page 2's file open before anything is renamed, and
+   README.md says that "a `write` that's under way is waited for". So it should label that page, or fail
+   with 2. Both commands exited with 0, and page 1's picture now read "page 2, revision 2". The next
+   `restore --shelve` made it p002.pbm, shelved the real page 2, listed no page 1 and exited with 0.
+   Without strace, it hit 123 of 300 writes that were started in the first 12 ms of the `restore`, on full
+   pages of which p001.pbm had just been copied in. That counts only writes that were seen to have the
+   right file open. One that starts after the renames does the same, but README.md gives that limit.
+
+### Findings for the owner to decide
+- **An editor that was left open can destroy a different page after a `restore`.** README.md says that
+  a save under an old name "gets the page that has that name by then", but not that the page is lost.
+  After the swap above, saving page 2 as p001.pbm replaced the only copy of page 1. The next `restore`
+  exited with 0, since only `--pages` shows that a first or last page is missing.
+- **At a width of 8,192, large edits keep the label.** A black band 100 rows deep across a blank margin
+  kept it, and so did inverting a whole page of 1,000 rows. Any even number of whole rows cancels out at
+  that width, which goes further than the chance cases in the first review.
+- **A `write` that's stopped by Ctrl-C or a kill can leave a hidden copy of the page,** named like
+  `.a.pbm.a2690bb56b855c97.saving~`. Once `restore` had renamed the page, a later `write` of it didn't
+  remove that copy. README.md doesn't mention these files.
