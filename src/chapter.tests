@@ -17,6 +17,9 @@ const p1_r9 = page("FFOHBKCDDLOJEFBAH@@@@H")
 const p1_r10 = page("BALANGCFNHMJHJEA@@@@@H")
 const p2_r0 = page("DLNDGMI@@GJDAJC@D")
 const p2_r1 = page("ADLAADCHFCMJLBG@HD")
+const p2_r3 = page("@KMMKAIBJCHDLFD@L")
+const p2_r3_redrawn = page("@KOLK@IJJCHDDFD@L".pad_end(92, '@') + "`")
+const p2_r5 = page("EFOMIKAN@CBFIN@@LD@@@@@@@H")
 const p3_r1 = page("FAK@OBC@OAGHDFBA@D@@@H@@@H")
 const p3_r2 = page("BFHICNCBEEEHIJEAHD@@@H@@@H")
 const p5_r1 = page("FBC@ND@BMLEHDFB@@@@@@@@@@H")
@@ -75,7 +78,7 @@ test "the newest revisions become the finals, and all else is passed over" with 
       ("._new.pbm", "junk"),
     ],
     () => {
-      write_file("ch/old/x.pbm", page("EFOMIKAN@CBFIN@@LD@@@@@@@H"))
+      write_file("ch/old/x.pbm", p2_r5)
       pages = lines(["page 1: revision 10", "page 2: revision 1"])
       renames =
         lines(["FINAL.PBM -> p001-r9-1.pbm", "final2.pbm -> p001.pbm", "new.pbm -> p002.pbm"])
@@ -825,4 +828,133 @@ test "another program's save is never replaced by --shelve, even on the shelf" w
     expect files().values().sorted() == after_save.values().sorted()
     if name != "z.pbm" { expect files()[name] == p3_r1 }
   })
+}
+
+test "every file of a page with no final stays in the folder, and the next run says so again"
+    with scenarios {
+  with_folder(
+    [
+      ("a.pbm", p1_r1),
+      ("old.pbm", page("GONHNIKB@HOLMBF@D@@@@H")),
+      ("b.pbm", p2_r3),
+      ("c.pbm", p2_r3_redrawn),
+      ("p002.pbm", page("ECOHMHCJLGOJAN@@@D")),
+    ],
+    () => {
+      pages = lines(["page 1: revision 1", "page 2: revision 3, but its copies differ"])
+      renames = lines([
+        "a.pbm -> p001.pbm",
+        "b.pbm -> p002-r3-1.pbm",
+        "c.pbm -> p002-r3-2.pbm",
+        "old.pbm -> spares/p001-r0-1.pbm",
+        "p002.pbm -> p002-r2-1.pbm",
+      ])
+
+      expect restore("ch --shelve") == CommandResult { exit_code: 1, stdout: renames + pages }
+      expect restore("ch --shelve") == CommandResult { exit_code: 1, stdout: pages }
+    },
+  )
+}
+
+test "an old revision in the next batch doesn't settle a page whose copies differ" with scenarios {
+  with_folder(
+    [("p001.pbm", p1_r1), ("b.pbm", p2_r3), ("c.pbm", p2_r3_redrawn), ("p003.pbm", p3_r1)],
+    () => {
+      expect restore("ch --shelve").exit_code == 1
+      write_file("ch/late.pbm", p2_r1)
+      expect restore("ch --shelve") == CommandResult {
+        exit_code: 1,
+        stdout: lines([
+          "late.pbm -> p002-r1-1.pbm",
+          "page 1: revision 1",
+          "page 2: revision 3, but its copies differ",
+          "page 3: revision 1",
+        ]),
+      }
+    },
+  )
+}
+
+test "a newer revision outlasts an old one that's half copied into the final's name"
+    with scenarios {
+  with_folder([("a.pbm", p2_r5), ("p002.pbm", p2_r1[..50])], () => {
+    expect restore("ch --shelve") == CommandResult {
+      exit_code: 2,
+      stdout: "a.pbm -> p002-r5-1.pbm\npage 2: revision 5, but p002.pbm is in the way\n",
+      stderr: "tonelabel: ch/p002.pbm: the file ends before the picture does\n",
+    }
+
+    expect not has_shelf()
+    write_file("ch/p002.pbm", p2_r1)
+    expect restore("ch --shelve").exit_code == 0
+    expect_files([("p002.pbm", p2_r5), ("spares/p002-r1-1.pbm", p2_r1)])
+  })
+}
+
+test "once a page has a final, the copies that differed are shelved" with scenarios {
+  with_folder(
+    [
+      ("fix.pbm", page("@NMHOBKFFGEHDFD@@@@@@@@@@H")),
+      ("p002-r3-1.pbm", p2_r3),
+      ("p002-r3-2.pbm", p2_r3_redrawn),
+    ],
+    () => {
+      write_file("ch/spares/p002-r3-1.pbm", p2_r3)
+      expect restore("ch --shelve") == CommandResult {
+        stdout: lines([
+          "fix.pbm -> p002.pbm",
+          "p002-r3-1.pbm -> spares/p002-r3-2.pbm",
+          "p002-r3-2.pbm -> spares/p002-r3-3.pbm",
+          "page 2: revision 4",
+        ]),
+      }
+    },
+  )
+}
+
+test "a file that stays in the folder can take the name of one that's shelved" with scenarios {
+  with_folder(
+    [
+      ("backup.pbm", p5_r4),
+      ("p005-r4-1.pbm", page("EACLG@B@MC@@HNG@@@@@@H@@@H")),
+      ("p005-r4-7.pbm", p5_r4),
+      ("p005.pbm", concat([p5_r4[..p5_r4.size - 1], "A"])),
+      ("p006.pbm", page("AF@EKLBBGGB@EB@@H@@@@H@@@H")),
+    ],
+    () => {
+      write_file("ch/spares/p005-r4-1.pbm", p5_r4)
+      expect restore("ch --shelve") == CommandResult {
+        exit_code: 1,
+        stdout: lines([
+          "backup.pbm -> p005-r4-1.pbm",
+          "p005-r4-1.pbm -> spares/p006-r1-1.pbm",
+          "page 5: revision 4, but p005.pbm is in the way",
+          "page 6: revision 2",
+        ]),
+        stderr: "tonelabel: ch/p005.pbm: no label, or the picture has been altered\n",
+      }
+    },
+  )
+}
+
+test "after a killed --shelve, a run with or without it still says that the copies differ"
+    with scenarios {
+  set_time_limit(120s)
+  options = each("--shelve", "")
+  var operation = 0, has_ended = false
+  while not has_ended {
+    operation += 1
+    with_folder([("d.pbm", p1_r9), ("p001.pbm", p1_r10)] + dispute, () => {
+      (_, killed) = sim.pause_at_file_operation(
+        operation,
+        1m,
+        () => run_command("restore ch --shelve"),
+        sim.kill,
+      )
+      has_ended = killed is none
+      next = run_command("restore ch {options}")
+      expect next.exit_code == 1
+      expect next.stdout.ends_with("page 13: revision 2, but its copies differ\n")
+    })
+  }
 }
