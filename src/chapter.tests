@@ -1,5 +1,6 @@
 // These tests run `restore`, by the real main, on a simulated machine. The folder is always ch.
 import file_details
+import random
 import sim
 import server/scenarios { CommandResult, run_command, write_file }
 import ./drawing { grain }
@@ -957,4 +958,54 @@ test "after a killed --shelve, a run with or without it still says that the copi
       expect next.stdout.ends_with("page 13: revision 2, but its copies differ\n")
     })
   }
+}
+
+// What a run tells the user, apart from its renames, and the finals that it leaves.
+fn verdict(folder: Str, run: CommandResult) -> (Int, List<Text>, List<List<u8>?>) {
+  page_lines = run.stdout.lines().filter(line => not line.contains(" -> ")).map(line => Text(line))
+  finals = ["p001.pbm", "p002.pbm"].map(name => scenarios.read_file_bytes("{folder}/{name}"))
+  (run.exit_code, page_lines, finals)
+}
+
+// The folder `twin` gets the same batches as ch, and is never shelved.
+test "in any batches, --shelve changes no final, page line or exit code, even if it's killed" (
+  seed: u32,
+) with scenarios {
+  set_time_limit(120s)
+  var rng = random.new(seed)
+  names = ["a.pbm", "b.pbm", "p001.pbm", "p002.pbm", "p002-r3-1.pbm", "z.pbm"]
+  pages = [p1_r1, p1_r9, p2_r1, p2_r1_again, p2_r3, p2_r3_redrawn, p2_r5, unlabeled]
+  with_folder([], () => {
+    scenarios.main_host().run_function(() => io.make_folders("twin"))
+    var half_copied = List<(Text, List<u8>)>()
+    for _ in 0..4 {
+      var batch = replace(edit half_copied, [])
+      for name in names {
+        is_taken =
+          ["ch", "twin"].any(folder => scenarios.read_file_bytes("{folder}/{name}") != none)
+        if is_taken or rng.below(3) > 0 { continue }
+        bytes = pages[rng.below(pages.size)]
+        is_whole = rng.below(5) > 0
+        batch.push((name, if is_whole { bytes } else { bytes[..50] }))
+        if not is_whole { half_copied.push((name, bytes)) }
+      }
+
+      for (name, bytes) in batch {
+        for folder in ["ch", "twin"] { write_file("{folder}/{name}", bytes) }
+      }
+
+      if rng.below(3) == 0 {
+        _ = sim.pause_at_file_operation(
+          1 + rng.below(200),
+          1m,
+          () => run_command("restore ch --shelve"),
+          sim.kill,
+        )
+      }
+
+      options = if rng.below(4) == 0 { "" } else { "--shelve" }
+      expect verdict("ch", run_command("restore ch {options}"))
+        == verdict("twin", run_command("restore twin"))
+    }
+  })
 }

@@ -195,6 +195,10 @@ spec fn is_a_final(file: Labeled, pages: [Page]) -> Bool {
   any page in pages { page.outcome is :final(name) and name == file.name }
 }
 
+spec fn has_final(number: u16, pages: [Page]) -> Bool {
+  any page in pages { page.label.page == number and page.outcome is :final(_) }
+}
+
 fn name_in_place(spares: [Labeled], others: Set<Text>) -> List<Rename> {
   claim every rename in result {
     any file in spares { names_spare(rename, file, others, false) }
@@ -252,6 +256,7 @@ spec fn names_spare(rename: Rename, file: Labeled, taken: Set<Text>, is_shelved:
 }
 
 // Whether it gives a page's final that page's name, or a labeled file a spare's name for its label.
+// No run reads the shelf, so a name there is only true if the page's final stays behind to be read.
 spec fn is_true_to_label(
   rename: Rename,
   files: [Labeled],
@@ -266,7 +271,9 @@ spec fn is_true_to_label(
     or any file in files {
       file.name == rename.from and any count: Int {
         rename.to == spare_name(file.label, count)
-          or (is_shelving and rename.to == spare_path(file.label, count, true))
+          or (is_shelving
+            and has_final(file.label.page, pages)
+            and rename.to == spare_path(file.label, count, true))
       }
     }
 }
