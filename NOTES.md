@@ -1,10 +1,7 @@
 # Notes
 
 ## Open questions about the spec
-- Should `restore --shelve` read what's in `spares`? A page that has no final goes there whole, so a
-  later run calls it missing, or makes a final of an older revision from the next batch. For now it
-  doesn't read them, since the finals have to be as they'd be without the option. So rule 10's rivals
-  are the files directly in the folder, as they always were, and README.md states the limit.
+None.
 
 ## Rules that must always hold
 1. My line art is never touched: no protected pixel changes, and nor does anything in the file but
@@ -27,6 +24,8 @@
     nothing. The one exception is a page that's saved during the run.
 11. Whatever is in `spares` already stays as it is, and without `--shelve` nothing goes there.
 12. A dry run prints what the real run would, and changes nothing. It doesn't even make `spares`.
+13. So long as I only add files to a chapter, in any batches, `--shelve` never changes its finals, page
+    lines or exit code.
 
 ## Other rules that a user would notice
 - All strips feed the same 64 checks, and the page's sums are the exclusive or of its strips' sums.
@@ -69,11 +68,5 @@
 - With `--pages N`, a folder that has no labeled file still has pages 1 to N listed as missing.
 - `--dry-run` doesn't foresee that a rename would fail, as in a folder that can't be written.
 - With `--shelve`, a `spares` that isn't a folder, or can't be listed, is refused before any page is
-  read, even if there are no spares. A name there is taken by anything that has it, even a broken link.
-- A `--shelve` run that's stopped mustn't leave one of a page's differing copies to become its final.
-  So the last of them first gets a name like `p013-r2-differs.moving-1.pbm`, and leaves after the rest.
-  While a file of the page's highest revision has such a name, `--shelve` says that its copies differ.
-  That's the one case where the option changes the finals, since rules 9 and 10 come first.
-- If a file can't be read, `--shelve` leaves the spares of each page that has no final in the folder,
-  named as without the option. Otherwise the next run couldn't finish the job, as rule 9 requires. A
-  file that's read and found to be damaged doesn't count.
+  read, even if there are no spares. That's a failure, so rule 13 doesn't cover it. A name there is
+  taken by anything that has it, even a broken link.

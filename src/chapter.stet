@@ -2,7 +2,7 @@
 import io
 import system
 import ./label { Label }
-import ./naming { Labeled, Page, Rename, Shelving, shelf_name }
+import ./naming { Labeled, Page, Rename, shelf_name }
 import ./page_file { PageFile }
 
 pub type Chapter {
@@ -10,7 +10,7 @@ pub type Chapter {
   lock: io.Lock,
   pub readonly names: List<Text>,  // all that look like a page's, in order
   holders: Map<Text, Text>,        // for each name that's taken, which of those has it
-  shelving: Shelving?,             // none if the spares stay in the folder
+  shelf: Set<Text>?,               // the names that are taken there, or none if it isn't in use
   pub readonly labeled: List<Labeled> = [],
   as_read: Map<Text, io.Stat> = Map(),  // for each labeled file
 }
@@ -28,13 +28,8 @@ pub fn open(folder: Path, is_dry_run: Bool, is_shelving: Bool) -> Chapter {
 
   names = list_page_names(folder)
   holders = find_holders(folder, names)
-  Chapter {
-    folder,
-    lock,
-    names,
-    holders,
-    shelving: if is_shelving { Shelving { taken: list_shelf(folder) } } else { none },
-  }
+  shelf = if is_shelving { list_shelf(folder) } else { none }
+  Chapter { folder, lock, names, holders, shelf }
 }
 
 fn list_page_names(folder: Path) -> List<Text> {
@@ -79,13 +74,6 @@ pub type Found = labeled | unlabeled | not_a_file
 
 // Call this for each name, in order.
 pub fn Chapter.read(edit self, name: Str) -> Found {
-  @read_label(name) catch io.Error(error) {
-    if edit @shelving is some(shelving) { shelving.has_unread_file = true }
-    fail error
-  }
-}
-
-fn Chapter.read_label(edit self, name: Str) -> Found {
   path = @path(name)
   if io.stat_no_follow(path) is some(stat) and stat.kind is not :file { return :not_a_file }
   page = page_file.open(path)
@@ -104,12 +92,11 @@ fn Chapter.reopen(self, file: Str, name: Str) -> PageFile {
 
 pub fn Chapter.plan(self) -> (List<Page>, List<Rename>) {
   others = Set.of(@holders.filter((_, holder) => not @as_read.has(holder)).keys())
-  var pages = naming.judge_pages(@labeled, others, (first, second) => {
+  pages = naming.judge_pages(@labeled, others, (first, second) => {
     @reopen(first, first).has_same_picture(@reopen(second, second))
   })
 
-  if @shelving is not none { pages = naming.heed_marks(pages, @labeled) }
-  (pages, naming.renames(@labeled, pages, others, @shelving))
+  (pages, naming.renames(@labeled, pages, others, @shelf))
 }
 
 // Adds each rename to `made` once it's on the disk, and stops at the first that fails.
@@ -124,7 +111,7 @@ pub fn Chapter.rename(self, renames: [Rename], edit made: List<Rename>) {
 
   // A run that was killed may have left a rename that isn't on the disk, and this one builds on it.
   // A move's new folder has to be synced before its old one.
-  if @shelving is not none { io.sync(shelf_of(@folder)) }
+  if @shelf is not none { io.sync(shelf_of(@folder)) }
   io.sync(@folder)
   var is_shelf_ready = false
   for move in naming.moves(renames, @holders) {

@@ -728,14 +728,14 @@ test "a page with no final stays off the shelf while a file can't be read" with 
   })
 }
 
-test "a page whose name an unlabeled or damaged file has goes on the shelf" with scenarios {
+test "a page whose name an unlabeled or damaged file has stays off the shelf" with scenarios {
   (bytes, code) = each((unlabeled, 1), (p5_r4[..20], 2))
   with_folder([("a.pbm", p5_r1), ("p005.pbm", bytes)], () => {
     restored = restore("ch --shelve")
     expect restored.exit_code == code
     expect restored.stdout
-      == "a.pbm -> spares/p005-r1-1.pbm\npage 5: revision 1, but p005.pbm is in the way\n"
-    expect_files([("p005.pbm", bytes), ("spares/p005-r1-1.pbm", p5_r1)])
+      == "a.pbm -> p005-r1-1.pbm\npage 5: revision 1, but p005.pbm is in the way\n"
+    expect_files([("p005.pbm", bytes), ("p005-r1-1.pbm", p5_r1)])
   })
 }
 
@@ -771,23 +771,21 @@ test "whatever fails during --shelve, no page is lost, and what's reported lasts
 
 const dispute: [(Str, [u8])] = [("a.pbm", p13_r2), ("b.pbm", p13_r2_redrawn)]
 
-const shelved_dispute: [(Str, [u8])] = [
-  ("spares/p013-r2-1.pbm", p13_r2),
-  ("spares/p013-r2-2.pbm", p13_r2_redrawn),
-]
+const named_dispute: [(Str, [u8])] = [("p013-r2-1.pbm", p13_r2), ("p013-r2-2.pbm", p13_r2_redrawn)]
 
-test "all of a page's differing copies are shelved" with scenarios {
+test "none of a page's differing copies is shelved, and no shelf is made" with scenarios {
   with_folder(dispute, () => {
     expect restore("ch --shelve") == CommandResult {
       exit_code: 1,
       stdout: lines([
-        "a.pbm -> spares/p013-r2-1.pbm",
-        "b.pbm -> spares/p013-r2-2.pbm",
+        "a.pbm -> p013-r2-1.pbm",
+        "b.pbm -> p013-r2-2.pbm",
         "page 13: revision 2, but its copies differ",
       ]),
     }
 
-    expect_files(shelved_dispute)
+    expect_files(named_dispute)
+    expect not has_shelf()
   })
 }
 
@@ -806,19 +804,15 @@ test "a kill at any point never leaves a differing copy to become the final" wit
       has_ended = killed is none
       expect run_command("restore ch --shelve").exit_code == 1
       cut_power(0)
-      expect_files(shelved_dispute)
+      expect_files(named_dispute)
     })
   }
 }
 
-test "a marked copy counts only with --shelve, and keeps its mark while a file can't be read"
-    with scenarios {
-  with_folder([("p013-r2-differs.moving-1.pbm", p13_r2), ("z.pbm", p1_r1)], () => {
-    scenarios.main_host().run_function(() => file_details.chmod("ch/z.pbm", 0o200))
-    expect run_command("restore ch --shelve").stdout
-      == "page 13: revision 2, but its copies differ\n"
-    expect run_command("restore ch").stdout
-      == "p013-r2-differs.moving-1.pbm -> p013.pbm\npage 13: revision 2\n"
+test "a name that an earlier release gave a differing copy is like any other" with scenarios {
+  with_folder([("p013-r2-differs.moving-1.pbm", p13_r2)], () => {
+    expect restore(each("ch", "ch --shelve"))
+      == CommandResult { stdout: "p013-r2-differs.moving-1.pbm -> p013.pbm\npage 13: revision 2\n" }
   })
 }
 

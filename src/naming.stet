@@ -9,14 +9,10 @@ pub type Outcome = final(name: Text) | copies_differ | in_the_way
 // A page's highest revision, and which file is its final or why none is.
 pub data Page { label: Label, outcome: Outcome }
 
-// With a `mark`, the file takes a waiting name that begins with it, before any other file moves.
-pub data Rename { from: Text, to: Text, mark: Text? = none }
+pub data Rename { from: Text, to: Text }
 
 // The folder that `--shelve` puts the spares in.
 pub const shelf_name = "spares"
-
-// The names that are taken on the shelf, and whether a file in the folder couldn't be read.
-pub data Shelving { taken: Set<Text>, has_unread_file: Bool = false }
 
 pub fn final_name(page: u16) -> Text { "p{page.zero_pad(3)}.pbm" }
 
@@ -35,11 +31,6 @@ fn Labeled.has_spare_name(self) -> Bool {
   count = @name.strip_prefix(spare_prefix(@label))?.strip_suffix(".pbm") else return false
   count.get(0) is some('1'..='9') and count.bytes.all(byte => byte.is_digit())
 }
-
-fn mark_for(label: Label) -> Text { "{spare_prefix(label)}differs" }
-
-// Whether a run that was shelving this file found that its copies differ.
-fn Labeled.is_marked(self) -> Bool { @name.starts_with("{mark_for(@label)}.moving-") }
 
 // Returns the pages from the lowest to the highest. `others` has the names that belong to anything
 // but a labeled file, and `are_alike` says whether two files have the same picture.
@@ -116,42 +107,22 @@ spec fn is_judged_fairly(page: Page, files: [Labeled], others: Set<Text>) -> Boo
     }
 }
 
-// A marked file's rivals may be on the shelf already, so its page still has no final.
-pub fn heed_marks(pages: [Page], files: [Labeled]) -> List<Page> {
-  claim result.size == pages.size
-  claim every i, page in result {
-    page == pages[i] or (page.label == pages[i].label and page.outcome is :copies_differ)
-  }
-
-  // No file that's marked becomes a final, and nor does a copy of it.
-  claim every page in result {
-    every file in files {
-      if file.is_marked() and file.label == page.label { page.outcome is :copies_differ }
-    }
-  }
-
-  marked = Set.of(files.filter(file => file.is_marked()).map(file => file.label))
-  pages.map(page => if marked.has(page.label) {
-    Page { ..page, outcome: :copies_differ }
-  } else {
-    page
-  })
-}
-
-// Returns the finals' renames, and then the spares'.
+// Returns the finals' renames, and then the spares'. `shelf` has the names that are taken on the
+// shelf, or is none if the spares stay in the folder.
 pub fn renames(
   files: [Labeled],
   pages: [Page],
   others: Set<Text>,
-  shelving: Shelving?,
+  shelf: Set<Text>?,
 ) -> List<Rename> {
-  claim every rename in result { is_true_to_label(rename, files, pages, shelving is not none) }
+  claim every rename in result { is_true_to_label(rename, files, pages, shelf is not none) }
 
-  // No spare is left among the finals, unless a file couldn't be read.
-  claim if shelving is some(shelf) and not shelf.has_unread_file {
+  // No spare is left beside its page's final.
+  claim if shelf is some(taken) {
     every file in files {
-      is_a_final(file, pages)
-        or any rename in result { names_spare(rename, file, shelf.taken, true) }
+      if has_final(file.label.page, pages) and not is_a_final(file, pages) {
+        any rename in result { names_spare(rename, file, taken, true) }
+      }
     }
   }
 
@@ -163,15 +134,13 @@ pub fn renames(
   }
 
   spares = find_spares(files, pages)
-  Shelving { taken, has_unread_file } = shelving else return planned + name_in_place(spares, others)
+  taken = shelf else return planned + name_in_place(spares, others)
 
-  // No run reads the shelf. So a page with no final stays off it while an unread file might yet
-  // give the page its name back, or be a rival of what would go there.
-  undecided_pages = pages.filter(page => has_unread_file and page.outcome is not :final(_))
-  undecided = Set.of(undecided_pages.map(page => page.label.page))
-  staying = spares.filter(file => undecided.has(file.label.page) and not file.is_marked())
-  leaving = spares.filter(file => not undecided.has(file.label.page))
-  planned + name_in_place(staying, others) + shelve(leaving, pages, taken)
+  // No run reads the shelf, so a page with no final keeps its files where the next run will look.
+  settled = Set.of(pages.filter(page => page.outcome is :final(_)).map(page => page.label.page))
+  staying = spares.filter(file => not settled.has(file.label.page))
+  leaving = spares.filter(file => settled.has(file.label.page))
+  planned + name_in_place(staying, others) + name_spares(leaving, taken, true)
 }
 
 fn find_spares(files: [Labeled], pages: [Page]) -> List<Labeled> {
@@ -206,29 +175,6 @@ fn name_in_place(spares: [Labeled], others: Set<Text>) -> List<Rename> {
 
   kept = Set.of(spares.filter(file => file.has_spare_name()).map(file => file.name))
   name_spares(spares.filter(file => not kept.has(file.name)), kept.union(others), false)
-}
-
-// If a run stopped with one file of a page left, the next would make that its final. So where the
-// newest copies differ, the last of them is marked, and it leaves after all the page's other files.
-fn shelve(spares: [Labeled], pages: [Page], taken: Set<Text>) -> List<Rename> {
-  claim every rename in result {
-    any file in spares { names_spare(rename, file, taken, true) }
-  }
-
-  claim every file in spares {
-    any rename in result { names_spare(rename, file, taken, true) }
-  }
-
-  in_order = spares.sorted_by(file => (file.label.revision, file.is_marked()))
-  var planned = name_spares(in_order, taken, true)
-  var to_mark = Set.of(pages.filter(page => page.outcome is :copies_differ).map(page => page.label))
-  for i, file in reverse in_order {
-    if to_mark.swap_remove(file.label) and not file.is_marked() {
-      planned[i].mark = mark_for(file.label)
-    }
-  }
-
-  planned
 }
 
 // In order, each takes the lowest count whose name is free.
@@ -289,12 +235,6 @@ pub data Move { file: Text, from: Text, to: Text, is_last: Bool }
 // its old one did. (Only a name that begins with the whole of that one could come between them.)
 pub fn moves(planned: [Rename], holders: Map<Text, Text>) -> List<Move> {
   var all = List<Move>(), moved = Map<Text, Text>()
-  for rename in planned {
-    mark = rename.mark else continue
-    moved[rename.from] = waiting_name(mark, holders)
-    all.push(Move { file: rename.from, from: rename.from, to: moved[rename.from], is_last: false })
-  }
-
   for rename in planned {
     if holders.get(rename.to) is some(holder) and not moved.has(holder) {
       moved[holder] = waiting_name(holder, holders)

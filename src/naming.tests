@@ -6,9 +6,8 @@ fn renames_of(all: [Item], shelve: Bool) -> List<Rename> {
   files = items.filter_map(item => Labeled { name: item.name, label: try item.label })
   others = Set.of(items.filter(item => item.label is none).map(item => item.name))
   pictures = Map.of(items, item => (item.name, item.picture))
-  var pages = judge_pages(files, others, (a, b) => pictures[a] == pictures[b])
-  if shelve { pages = heed_marks(pages, files) }
-  renames(files, pages, others, if shelve { Shelving { taken: shelf } } else { none })
+  pages = judge_pages(files, others, (a, b) => pictures[a] == pictures[b])
+  renames(files, pages, others, if shelve { shelf } else { none })
 }
 
 test "the names are those of the plain rules, and a second run renames nothing" (seed: u32) {

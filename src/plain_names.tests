@@ -51,9 +51,9 @@ fn final_of(items: [Item], page: u16) -> Text? {
 
 // Returns the same items, with the names that they have at the end.
 pub fn restored(items: [Item], shelve: Bool) -> List<Item> {
-  place = if shelve { "spares/" } else { "" }
   spare_names = items.map(item => {
     label = item.label else return List<Text>()
+    place = if shelve and final_of(items, label.page) is not none { "spares/" } else { "" }
     List.filled_by(items.size, i => "{place}p00{label.page}-r{label.revision}-{i + 1}.pbm")
   })
 

@@ -83,15 +83,15 @@ def check_ring_with_three_runs():
 
 
 def check_shelving_batches():
-    # The longest name is the copy that gets marked, since page 2's copies differ.
+    # Page 2's copies differ, so they stay in the folder.
     old, new, other = labeled(1, 1), labeled(1, 2), labeled(2, 1)
     labeled(2, 2)
     redrawn = labeled(2, 1)
     longest = "x" * 251 + ".pbm"
     fill("a chapter", {"a.pbm": old, "b.pbm": new, "c.pbm": other, longest: redrawn})
     report = (
-        "a.pbm -> spares/p001-r1-1.pbm\nb.pbm -> p001.pbm\nc.pbm -> spares/p002-r1-1.pbm\n"
-        f"{longest} -> spares/p002-r1-2.pbm\n"
+        "a.pbm -> spares/p001-r1-1.pbm\nb.pbm -> p001.pbm\nc.pbm -> p002-r1-1.pbm\n"
+        f"{longest} -> p002-r1-2.pbm\n"
         "page 1: revision 2\npage 2: revision 1, but its copies differ\n"
     )
     assert run("restore", "a chapter/", "--shelve", "--dry-run") == (1, report, "")
@@ -101,12 +101,11 @@ def check_shelving_batches():
     for i in range(200):
         Path("a chapter", f"batch {i:03}.pbm").write_bytes(old + b"%d" % i)
     results = [finish(process) for process in [start("restore", "a chapter", "--shelve") for _ in range(3)]]
-    assert sorted((code, output.count(" -> ")) for code, output, _ in results) == [(0, 0), (0, 0), (0, 200)]
-    assert sorted(os.listdir("a chapter")) == ["p001.pbm", "spares"]
+    assert sorted((code, output.count(" -> ")) for code, output, _ in results) == [(1, 0), (1, 0), (1, 200)]
+    assert sorted(os.listdir("a chapter")) == ["p001.pbm", "p002-r1-1.pbm", "p002-r1-2.pbm", "spares"]
+    assert [Path("a chapter", f"p002-r1-{count}.pbm").read_bytes() for count in [1, 2]] == [other, redrawn]
     assert contents_of("a chapter/spares") == {
         "p001-r1-1.pbm": old,
-        "p002-r1-1.pbm": other,
-        "p002-r1-2.pbm": redrawn,
         **{f"p001-r1-{i + 2}.pbm": old + b"%d" % i for i in range(200)},
     }
 
