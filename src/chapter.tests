@@ -562,13 +562,20 @@ test "two runs at once act as if one ran after the other" with scenarios {
   with_tangle(() => scenarios.check_concurrent("restore ch {first}", "restore ch {second}"))
 }
 
+// A page that has enough shading to take another label. Each number is a different drawing.
+fn shaded_page(drawing: Int, number: Int, revision: Int) -> List<u8> {
+  var labeled = List<u8>()
+  with_folder([("a", grain(64, 64, 12, drawing).file())], () => {
+    expect run_command("write ch/a --page {number} --revision {revision}").exit_code == 0
+    labeled = files()["a"]
+  })
+
+  labeled
+}
+
 test "a write and a restore at once never cost a page, whichever is held up" with scenarios {
   set_time_limit(120s)
-  var shaded = List<u8>()
-  with_folder([("a", grain(64, 64, 12, 1).file())], () => {
-    expect run_command("write ch/a --page 2 --revision 1").exit_code == 0
-    shaded = files()["a"]
-  })
+  shaded = shaded_page(1, 2, 1)
 
   // The write's file is about to give its name to page 1, which has too little shading to change.
   commands = ["write ch/p001.pbm --page 2 --revision 2", "restore ch"]
@@ -591,6 +598,28 @@ test "a write and a restore at once never cost a page, whichever is held up" wit
       expect run_command("read ch/p002.pbm").stdout == "ch/p002.pbm: page 2, revision {revision}\n"
     })
   }
+}
+
+test "a write whose page is renamed before its turn doesn't label the page that gets the name"
+    with scenarios {
+  (one, two) = (shaded_page(1, 1, 1), shaded_page(2, 2, 1))
+  with_folder([("p001.pbm", two), ("p002.pbm", one)], () => {
+    // Its first file operation opens the page.
+    (written, restored) = sim.pause_at_file_operation(
+      2,
+      1m,
+      () => run_command("write ch/p001.pbm --page 2 --revision 2"),
+      _ => run_command("restore ch"),
+    )
+
+    expect restored?.exit_code == 0
+    expect written == CommandResult {
+      exit_code: 2,
+      stderr: "tonelabel: ch/p001.pbm: it has changed since it was read\n",
+    }
+
+    expect_files([("p001.pbm", one), ("p002.pbm", two)])
+  })
 }
 
 // Has another program save a file before each of a run's file operations in turn, and passes on the
