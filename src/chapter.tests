@@ -2,6 +2,7 @@
 import file_details
 import random
 import sim
+import system
 import server/scenarios { CommandResult, run_command, write_file }
 import ./drawing { grain }
 import ./main as tool
@@ -620,6 +621,77 @@ test "a write whose page is renamed before its turn doesn't label the page that 
 
     expect_files([("p001.pbm", one), ("p002.pbm", two)])
   })
+}
+
+// The ways that p002.pbm can get the name p001.pbm while a write has that open.
+type Upset = restored | shelved | relabeled_and_restored | swapped | moved_over | copied_over
+
+fn Upset.cause(self) {
+  host = scenarios.main_host()
+  match self {
+    :restored => _ = run_command("restore ch")
+    :shelved => _ = run_command("restore ch --shelve")
+    :relabeled_and_restored => {
+      expect run_command("write ch/p001.pbm --page 2 --revision 2").exit_code == 0
+      _ = run_command("restore ch")
+    }
+    :swapped => _ = host.run_function(() => io.swap("ch/p001.pbm", "ch/p002.pbm"))
+    :moved_over => host.run_function(() => io.rename("ch/p002.pbm", "ch/p001.pbm"))
+    :copied_over => host.run_function(() => {
+      io.open_to_write("ch/p001.pbm").write_at(0, io.read("ch/p002.pbm"))
+      time = system.FileTime.from_seconds(1)
+      file_details.set_times("ch/p001.pbm", time, time)
+      io.remove("ch/p002.pbm")
+    })
+  }
+}
+
+// Has a write of this page, as page `number`, be upset before each file operation after its open.
+fn expect_other_page_is_kept(opened: [u8], number: Int, other: [u8], upset: Upset) {
+  var labeled = List<u8>()
+  command = "write ch/p001.pbm --page {number} --revision 9"
+  with_folder([("p001.pbm", opened)], () => {
+    expect run_command(command).exit_code == 0
+    labeled = files()["p001.pbm"]
+  })
+
+  var chances_to_lose = 0, operation = 1, has_ended = false
+  while not has_ended {
+    operation += 1
+    with_folder([("p001.pbm", opened), ("p002.pbm", other)], () => {
+      (written, caused) =
+        sim.pause_at_file_operation(operation, 1m, () => run_command(command), _ => upset.cause())
+      has_ended = caused is none
+      after = files()
+      if not after.values().has(copy other) {
+        // It's the opened page that's there, and never the other one with a new label.
+        expect written.exit_code == 0 and after["p001.pbm"] == labeled
+        chances_to_lose += 1
+      } else if written.exit_code != 0 {
+        expect written.exit_code == 2
+        expect not run_command("read {after.keys().map(name => "ch/{name}").join(" ")}").stdout
+          .contains("revision 9")
+      }
+    })
+  }
+
+  // Only another program's change can be lost, and only just as the write replaces the file.
+  expect chances_to_lose == if upset is :swapped | :moved_over | :copied_over { 1 } else { 0 }
+}
+
+test "a write never labels another page, however and whenever that gets the name" with scenarios {
+  set_time_limit(120s)
+
+  // The other page is another drawing, or else differs only by its label.
+  other = shaded_page(each(1, 2), 1, 5)
+  expect_other_page_is_kept(shaded_page(2, 2, 1), 2, other, each(Upset.all))
+}
+
+test "nor does it label another revision of its page" with scenarios {
+  set_time_limit(120s)
+  (drawing, upset) =
+    each((1, Upset.restored), (1, :moved_over), (2, :restored), (2, :shelved), (2, :swapped))
+  expect_other_page_is_kept(shaded_page(2, 1, 1), 1, shaded_page(drawing, 1, 5), upset)
 }
 
 // Has another program save a file before each of a run's file operations in turn, and passes on the

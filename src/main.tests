@@ -285,6 +285,30 @@ test "two commands at once act as if one ran after the other" with scenarios {
   with_small_page(() => scenarios.check_concurrent(first, second))
 }
 
+test "a write that has opened its page takes its turn after any other writes of it" with scenarios {
+  (name, has_hard_link) = (each("a", "link"), each(false, true))
+  with_small_page(() => {
+    make_link("a", "link")
+    expect run_command("write a --page 5 --revision 0").exit_code == 0
+    if has_hard_link {
+      scenarios.main_host().run_function(() => file_details.make_hard_link("a", "b"))
+    }
+
+    others = each(1, 3)
+    (written, _) = sim.pause_at_file_operation(
+      each(2..=4),  // from just after its open to just before its lock
+      1m,
+      () => run_command("write {name} --page 9 --revision 9"),
+      _ => for i in 1..=others {
+        expect run_command("write a --page {i} --revision 1").exit_code == 0
+      },
+    )
+
+    expect written.exit_code == 0
+    expect run_command("read a") == CommandResult { stdout: "a: page 9, revision 9\n" }
+  })
+}
+
 test "a page that's saved while a write waits for a slow disk is kept" with scenarios {
   with_small_page(() => {
     scenarios.set_disk_fault(:slow(10s))
