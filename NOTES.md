@@ -1,7 +1,11 @@
 # Notes
 
 ## Open questions about the spec
-None.
+- What makes a file "the page that it opened", once another `write` has replaced that? Nothing on the
+  disk records where a file came from, so for now it's judged by its bytes and its label, as below. So a
+  copy that differs only at the edges of shading dots can pass for the page, but only if the opened file
+  was replaced while the write waited. Refusing every new file would stop that, but then two writes of
+  one page couldn't take turns.
 
 ## Rules that must always hold
 1. My line art is never touched: no protected pixel changes, and nor does anything in the file but
@@ -26,6 +30,7 @@ None.
 12. A dry run prints what the real run would, and changes nothing. It doesn't even make `spares`.
 13. So long as I only add files to a chapter, in any batches, `--shelve` never changes its finals, page
     lines or exit code.
+14. A `write` never labels any page but the one that it opened.
 
 ## Other rules that a user would notice
 - All strips feed the same 64 checks, and the page's sums are the exclusive or of its strips' sums.
@@ -46,6 +51,10 @@ None.
 - If another program saves the page during a `write`, the write fails with 2 and keeps their version.
   That holds even if it had nothing to flip, or would have been refused, and if the save changed only
   one of the file's size, time and identity.
+- A `write` whose file is renamed before its turn fails with 2, and changes nothing. If the file was
+  replaced, it goes on with the new one only if that's the same, apart from pixels that have a price or
+  are next to one. Even then it fails if the new one has the name that `restore` would give it, and a
+  page number that's neither the opened file's nor the one being written.
 - `read` goes on after a file that fails, and exits with the highest of the files' codes.
 - `prices` says `--out is an input` for the page that it's drawing, under any name. For any other
   file that it refuses, it says `OUT: it isn't a picture of prices, so it won't be replaced`, or why

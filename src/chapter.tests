@@ -655,7 +655,10 @@ fn expect_other_page_is_kept(opened: [u8], number: Int, other: [u8], upset: Upse
     labeled = files()["p001.pbm"]
   })
 
-  var chances_to_lose = 0, operation = 1, has_ended = false
+  // What's copied into the very file that it opened, before its first look, is the page that it
+  // opened.
+  var operation = if upset is :copied_over { 2 } else { 1 }
+  var chances_to_lose = 0, has_ended = false
   while not has_ended {
     operation += 1
     with_folder([("p001.pbm", opened), ("p002.pbm", other)], () => {

@@ -10,6 +10,7 @@ import ./picture { Picture }
 import ./prices { Flip, Strip }
 import ./rules { are_cheapest, has_too_little_freedom, is_priced }
 import ./survey { Survey }
+import ./turns
 
 // This many strips are in memory together, and are priced on separate cores.
 const strips_at_once = 8
@@ -20,7 +21,7 @@ pub fn write(path: Path, label: Label) -> List<Flip>? {
   claim if succeeds and result is none { PageFile.save_flipped never called }
   claim never uses files except [
     files.read,
-    page_file.open_to_write,
+    turns.open_in_turn,
     io.sync,
     PageFile.sync_name,
     PageFile.save_flipped,
@@ -55,7 +56,7 @@ pub fn write(path: Path, label: Label) -> List<Flip>? {
     }
   }
 
-  page = page_file.open_to_write(path)
+  page = turns.open_in_turn(path, label)
   flips = plan(page, label) else {
     page.check_current()
     return none

@@ -286,15 +286,11 @@ test "two commands at once act as if one ran after the other" with scenarios {
 }
 
 test "a write that has opened its page takes its turn after any other writes of it" with scenarios {
-  (name, has_hard_link) = (each("a", "link"), each(false, true))
+  name = each("a", "link")
   with_small_page(() => {
     make_link("a", "link")
     expect run_command("write a --page 5 --revision 0").exit_code == 0
-    if has_hard_link {
-      scenarios.main_host().run_function(() => file_details.make_hard_link("a", "b"))
-    }
-
-    others = each(1, 3)
+    others = each(1, 3, 30)
     (written, _) = sim.pause_at_file_operation(
       each(2..=4),  // from just after its open to just before its lock
       1m,
@@ -306,6 +302,25 @@ test "a write that has opened its page takes its turn after any other writes of 
 
     expect written.exit_code == 0
     expect run_command("read a") == CommandResult { stdout: "a: page 9, revision 9\n" }
+  })
+}
+
+test "a write follows another's file on a disk that hides the old one, as NFS does" with scenarios {
+  with_small_page(() => {
+    write_file("b", contents("a"))
+    expect run_command("write b --page 1 --revision 1").exit_code == 0
+    (written, _) = sim.pause_at_file_operation(
+      2,
+      1m,
+      () => run_command("write a --page 1 --revision 2"),
+      _ => scenarios.main_host().run_function(() => {
+        io.rename("a", ".nfs0001")
+        io.rename("b", "a")
+      }),
+    )
+
+    expect written.exit_code == 0
+    expect run_command("read a") == CommandResult { stdout: "a: page 1, revision 2\n" }
   })
 }
 

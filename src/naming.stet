@@ -32,6 +32,11 @@ fn Labeled.has_spare_name(self) -> Bool {
   count.get(0) is some('1'..='9') and count.bytes.all(byte => byte.is_digit())
 }
 
+// Whether it's the name of this label's final, or of one of its spares.
+pub fn is_name_for(name: Str, label: Label) -> Bool {
+  name == final_name(label.page) or Labeled { name, label }.has_spare_name()
+}
+
 // Returns the pages from the lowest to the highest. `others` has the names that belong to anything
 // but a labeled file, and `are_alike` says whether two files have the same picture.
 pub fn judge_pages<E>(

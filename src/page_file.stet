@@ -2,6 +2,7 @@
 import file_changes
 import file_details
 import io
+import unix { FileInfo }
 import ./bitmap { Bitmap }
 import ./flipping { flip_rows, is_flipped }
 import ./parity { Tally }
@@ -48,16 +49,26 @@ fn from_file(path: Path, take file: io.File) -> PageFile {
   PageFile { path, file, as_opened: stat, header }
 }
 
-// Opens a page once no other run is writing it, and keeps them waiting until it's dropped.
 pub fn open_to_write(path: Path) -> PageFile {
-  loop {
-    page = from_file(path, io.open_to_write(path, create: false))
-    page.file.lock()
+  from_file(path, io.open_to_write(path, create: false))
+}
 
-    // The run that had the lock may have replaced the file.
-    if page.is_current() { return page }
+// Waits until no other run is writing or renaming the file, and keeps them waiting until it's
+// dropped.
+pub fn PageFile.lock(self) { @file.lock() }
+
+// Whether a file that's no longer current lost its name, and wasn't just renamed or written to.
+// Some disks, such as NFS, give a hidden name to a file that's replaced while it's open.
+pub fn PageFile.was_replaced(self) -> Bool {
+  if @file.stat() != @as_opened { return false }
+  match FileInfo.real_path_of(@file.handle) {
+    :ok(now) => last_name(now).starts_with(".")
+    :failed(:missing | :unsupported) => true
+    :failed(reason) => fail @file.error(reason)
   }
 }
+
+pub fn last_name(path: Str) -> Str { path.cut_last('/').1 else path }
 
 // Renames the page, durably, and fails if the name is taken. A write that's under way saves to the
 // old name, which another page may have by then. So this waits for it, and fails if it saved.
@@ -78,7 +89,7 @@ pub fn PageFile.rename(self, to: Path) {
   io.rename_new(@path, to)
 }
 
-fn PageFile.is_current(self) -> Bool {
+pub fn PageFile.is_current(self) -> Bool {
   // Another program's save may show in just one of the size, the time and the identity.
   claim if succeeds and result {
     any io.stat(path) returned some(now) {
@@ -227,6 +238,42 @@ proof fn same_pages_have_same_strips(first: Strip, second: Strip, ours: Picture,
   claim first.ink == second.ink
 
   bitmap.pixels_are_all_there_is(first.ink, second.ink)
+}
+
+// Whether two files are the same, apart from pixels that writes could have flipped. Those have a
+// price in one file or the other, or are next to one that does, since each write moves outlines.
+pub fn PageFile.differs_only_by_flips(self, other: PageFile) -> Bool {
+  if (@header, @as_opened.size) != (other.header, other.as_opened.size) { return false }
+  for index in 0..@strip_count() {
+    (top, bottom) = @strip_rows(index)
+    var ours = @rows(top, bottom), theirs = other.rows(top, bottom)
+    if ours == theirs { continue }
+    for strip in [@strip(index), other.strip(index)] {
+      strip.each_price((priced_x, priced_y, _) => {
+        for y in max(priced_y - 1, top)..min(priced_y + 2, bottom) {
+          for x in max(priced_x - 1, 0)..min(priced_x + 2, @header.width) {
+            (at, pixel) = ((y - top) * @header.row_size() + x / 8, u8(0x80) >> (x % 8))
+            ours[at] |= pixel
+            theirs[at] |= pixel
+          }
+        }
+      })
+    }
+
+    if ours != theirs { return false }
+  }
+
+  @has_same_bytes(other, 0, @header.rows_at)
+    and @has_same_bytes(other, @header.row_at(@header.height), @as_opened.size)
+}
+
+fn PageFile.has_same_bytes(self, other: PageFile, start: Int, end: Int) -> Bool {
+  for at in start..end by piece_size {
+    size = min(end - at, piece_size)
+    if @file.read_exact(at, size) != other.file.read_exact(at, size) { return false }
+  }
+
+  true
 }
 
 // Whether it's one of the page's strips, with all its context.

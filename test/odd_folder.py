@@ -4,6 +4,7 @@ import fcntl
 import os
 import subprocess
 import sys
+import time
 from pathlib import Path
 
 sys.dont_write_bytecode = True
@@ -134,6 +135,45 @@ def check_waiting_for_a_write():
     assert finish(restoring)[:2] == (0, "a.pbm -> p001.pbm\npage 1: revision 1\n")
 
 
+def wait_until_open(process, path):
+    """Where there's no /proc to say so, this only waits a while."""
+    for _ in range(1000 if os.path.isdir("/proc/self/fd") else 50):
+        files = Path(f"/proc/{process.pid}/fd").glob("*")
+        if any(os.path.realpath(file) == os.path.realpath(path) for file in files):
+            return
+        time.sleep(0.01)
+
+
+def writes_after(change, path, revisions):
+    """Makes the change while some writes of page 2 have the file open, and wait for their turns."""
+    with open(path, "r+b") as file:
+        fcntl.flock(file, fcntl.LOCK_EX)
+        writes = [start("write", path, "--page", "2", "--revision", str(n)) for n in revisions]
+        for process in writes:
+            wait_until_open(process, path)
+        change()
+    return [finish(process) for process in writes]
+
+
+def check_waiting_writes():
+    one, two = labeled(1, 1), labeled(2, 1)
+    fill("swap", {"p001.pbm": two, "p002.pbm": one})
+
+    def swap():
+        for old, new in [("p001.pbm", "x"), ("p002.pbm", "p001.pbm"), ("x", "p002.pbm")]:
+            os.rename(f"swap/{old}", f"swap/{new}")
+
+    refusal = "tonelabel: swap/p001.pbm: it has changed since it was read\n"
+    assert writes_after(swap, "swap/p001.pbm", [2]) == [(2, "", refusal)]
+    assert contents_of("swap") == {"p001.pbm": one, "p002.pbm": two}
+
+    # They all get a turn, though the file that they opened lives on under another name.
+    results = writes_after(lambda: os.link("swap/p002.pbm", "swap/old.pbm"), "swap/p002.pbm", range(2, 32))
+    assert [code for code, _, _ in results] == [0] * 30, results
+    assert contents_of("swap")["old.pbm"] == two
+    assert run("read", "swap/p002.pbm")[1] in [f"swap/p002.pbm: page 2, revision {n}\n" for n in range(2, 32)]
+
+
 sample = draw_page.draw(800, 800)
 sample.save("sample.pbm", (tone | lines for tone, lines in zip(sample.tone, sample.lines)))
 check_odd_names()
@@ -142,3 +182,4 @@ check_ring_with_three_runs()
 check_shelving_batches()
 check_odd_shelves()
 check_waiting_for_a_write()
+check_waiting_writes()
