@@ -1107,3 +1107,25 @@ test "in any batches, --shelve changes no final, page line or exit code, even if
     }
   })
 }
+
+test "a revision that's saved over a spare during --shelve is the next run's final" with scenarios {
+  set_time_limit(120s)
+  var operation = 0, has_ended = false
+  while not has_ended {
+    operation += 1
+    with_folder([("a.pbm", p1_r1), ("p001.pbm", p1_r9)], () => {
+      (_, saved) = sim.pause_at_file_operation(
+        operation,
+        1m,
+        () => run_command("restore ch --shelve"),
+        _ => scenarios.main_host().run_function(() => io.save("ch/a.pbm", p1_r10)),
+      )
+
+      has_ended = saved is none
+      if has_ended { return }
+      next = run_command("restore ch --shelve")
+      expect next.exit_code == 0 and next.stdout.ends_with("page 1: revision 10\n")
+      expect files()["p001.pbm"] == p1_r10
+    })
+  }
+}
