@@ -1129,3 +1129,82 @@ test "a revision that's saved over a spare during --shelve is the next run's fin
     })
   }
 }
+
+// A save that's `unseen` writes into the file, and keeps its size and its time.
+type Save = renamed | unseen
+
+fn Save.make(self, path: Path, bytes: [u8]) {
+  scenarios.main_host().run_function(() => match io.stat(path) {
+    some(before) if self is :unseen => {
+      io.open_to_write(path).write_at(0, bytes)
+      file_details.set_times(path, before.modified, before.modified)
+    }
+    else => io.save(path, bytes)
+  })
+}
+
+// Runs restore on ch, where the save has been made, and on a twin that has just these files.
+fn expect_next_run_like_twin(twin: [(Str, [u8])]) {
+  for (name, bytes) in twin { write_file("twin/{name}", bytes) }
+  expect verdict("ch", run_command("restore ch --shelve"))
+    == verdict("twin", run_command("restore twin"))
+}
+
+test "whatever is saved over a spare during --shelve, and however, the next run judges it"
+    with scenarios {
+  set_time_limit(120s)
+
+  // It's a newer revision, a differing copy of the final, another page or no page at all.
+  (spare, saved) = each(
+    (p2_r1, p2_r5),
+    (p2_r1, p2_r3_redrawn),
+    (p2_r3, p2_r3_redrawn),
+    (p2_r1, p1_r1),
+    (p2_r1, unlabeled),
+  )
+
+  save = each(Save.all)
+  var operation = 0, has_ended = false
+  while not has_ended {
+    operation += 1
+    with_folder([("a.pbm", spare), ("p002.pbm", p2_r3)], () => {
+      (_, made) = sim.pause_at_file_operation(
+        operation,
+        1m,
+        () => run_command("restore ch --shelve"),
+        _ => save.make("ch/a.pbm", saved),
+      )
+
+      has_ended = made is none
+      if not has_ended {
+        expect_next_run_like_twin([("a.pbm", saved), ("p002.pbm", p2_r3)])
+      }
+    })
+  }
+}
+
+test "that holds even if the run is cut off at any change after the save" with scenarios {
+  set_time_limit(120s)
+  changes = each(0..10)
+  var operation = 0, has_ended = false
+  while not has_ended {
+    operation += 1
+    with_folder([("a.pbm", p2_r1), ("p002.pbm", p2_r3)], () => {
+      (_, made) = sim.pause_at_file_operation(
+        operation,
+        1m,
+        () => run_command("restore ch --shelve"),
+        _ => {
+          Save.renamed.make("ch/a.pbm", p2_r5)
+          scenarios.main_host().edit_disk(disk => { disk.power_loss_after = changes })
+        },
+      )
+
+      has_ended = made is none
+      cut_power(changes)
+      if not has_ended {
+        expect_next_run_like_twin([("a.pbm", p2_r5), ("p002.pbm", p2_r3)])
+      }
+    })
+  }
+}
