@@ -31,6 +31,9 @@
 13. So long as I only add files to a chapter, in any batches, `--shelve` never changes its finals, page
     lines or exit code.
 14. A `write` never labels any page but the one that it opened.
+15. A page that's saved over a spare during `--shelve` is found by the next run, as it is without the
+    option. The exceptions are the gap on disks such as NFS, below, and a program that keeps the file
+    open and writes to it after it has been moved. README.md has to go on stating both.
 
 ## Other rules that a user would notice
 - All strips feed the same 64 checks, and the page's sums are the exclusive or of its strips' sums.
@@ -69,7 +72,9 @@
   rename. If it finds that a page has been saved since it was read, it stops with 2.
 - A `restore` that stops at a rename lists the files that have reached their new names, and no pages.
 - A file whose name is needed before its own turn waits under a name like `p002.pbm.moving-1.pbm`.
-  That's never reported. A run that's stopped can leave it there, and the next run renames it.
+  So does a spare on its way to `spares`, and a long name is cut to fit. That's never listed as a
+  rename, though an error may name it. A run that's stopped can leave it there, and the next run renames
+  it if it's labeled.
 - A spare's name counts as its own only if it's spelled exactly, in small letters. Its count may be
   of any size.
 - On a disk that ignores capitals, `P012.PBM` takes up the name `p012.pbm`. So it's renamed if it's

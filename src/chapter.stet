@@ -2,7 +2,7 @@
 import io
 import system
 import ./label { Label }
-import ./naming { Labeled, Page, Rename, shelf_name }
+import ./naming { Labeled, Move, Page, Rename, shelf_name }
 import ./page_file { PageFile }
 
 pub type Chapter {
@@ -12,8 +12,10 @@ pub type Chapter {
   holders: Map<Text, Text>,        // for each name that's taken, which of those has it
   shelf: Set<Text>?,               // the names that are taken there, or none if it isn't in use
   pub readonly labeled: List<Labeled> = [],
-  as_read: Map<Text, io.Stat> = Map(),  // for each labeled file
+  as_read: Map<Text, Reading> = Map(),  // for each labeled file
 }
+
+type Reading { stat: io.Stat, label: Label }
 
 // Waits until no other run is renaming the folder's files, and keeps them waiting until it's
 // dropped.
@@ -78,7 +80,7 @@ pub fn Chapter.read(edit self, name: Str) -> Found {
   if io.stat_no_follow(path) is some(stat) and stat.kind is not :file { return :not_a_file }
   page = page_file.open(path)
   label = Label.from_sums(page.sums()) else return :unlabeled
-  @as_read[name] = page.as_opened
+  @as_read[name] = Reading { stat: page.as_opened, label }
   @labeled.push(Labeled { name, label })
   :labeled
 }
@@ -86,7 +88,7 @@ pub fn Chapter.read(edit self, name: Str) -> Found {
 // Opens a labeled file under the name that it has now. Fails if it's been saved since it was read.
 fn Chapter.reopen(self, file: Str, name: Str) -> PageFile {
   page = page_file.open(@path(name))
-  if page.as_opened != @as_read[file] { fail io.error(@path(name), :changed) }
+  if page.as_opened != @as_read[file].stat { fail io.error(@path(name), :changed) }
   page
 }
 
@@ -99,8 +101,20 @@ pub fn Chapter.plan(self) -> (List<Page>, List<Rename>) {
   (pages, naming.renames(@labeled, pages, others, @shelf))
 }
 
+// Fails unless the file still has its label, and matches any final that has the same. A save can
+// keep a file's size and time, and no later run would find one that had been shelved.
+fn Chapter.check_is_spare(self, page: PageFile, move: Move, finals: Map<Label, Text>) {
+  label = @as_read[move.file].label
+  is_spare = match finals.get(label) {
+    some(final) => page.has_same_picture(@reopen(final, naming.final_name(label.page)))
+    none => page.sums() == label.sums()
+  }
+
+  if not is_spare { fail io.error(@path(move.from), :changed) }
+}
+
 // Adds each rename to `made` once it's on the disk, and stops at the first that fails.
-pub fn Chapter.rename(self, renames: [Rename], edit made: List<Rename>) {
+pub fn Chapter.rename(self, pages: [Page], renames: [Rename], edit made: List<Rename>) {
   claim never uses files except [files.read, io.sync, io.make_folders, PageFile.rename]
   claim before PageFile.rename(_, _) { io.sync returned _ and PageFile.rename never failed }
   claim before io.make_folders(path, durable) {
@@ -113,11 +127,16 @@ pub fn Chapter.rename(self, renames: [Rename], edit made: List<Rename>) {
   // A move's new folder has to be synced before its old one.
   if @shelf is not none { io.sync(shelf_of(@folder)) }
   io.sync(@folder)
-  var is_shelf_ready = false
+  var finals = Map<Label, Text>(), is_shelf_ready = false
+  for page in pages {
+    if page.outcome is :final(name) { finals[page.label] = name }
+  }
+
   for move in naming.moves(renames, @holders) {
     page = @reopen(move.file, move.from)
-    if naming.is_on_shelf(move.to) and not is_shelf_ready {
-      io.make_folders(shelf_of(@folder))
+    if naming.is_on_shelf(move.to) {
+      @check_is_spare(page, move, finals)
+      if not is_shelf_ready { io.make_folders(shelf_of(@folder)) }
       is_shelf_ready = true
     }
 

@@ -861,7 +861,7 @@ test "whatever fails during --shelve, no page is lost, and what's reported lasts
 
     // A move between folders that's cut off can leave both names, and the spare is then shelved
     // twice.
-    if files().has("z.pbm") and files().has("spares/p002-r1-{count}.pbm") {
+    if files().has("z.pbm.moving-1.pbm") and files().has("spares/p002-r1-{count}.pbm") {
       expect not first.stdout.contains("z.pbm")
       expected["spares/p002-r1-{count + 1}.pbm"] = p2_r1_again
     }

@@ -7,7 +7,7 @@ import ./chapter { Chapter }
 import ./contents { Contents }
 import ./label { Label }
 import ./labeling
-import ./naming { Rename }
+import ./naming { Page, Rename }
 import ./page_file { NotAPage }
 import ./price_map
 import ./rules
@@ -118,7 +118,7 @@ fn restore(path: Path, options: Restore) -> u8 {
   var folder = chapter.open(path, options.dry_run, options.shelve)
   worst = read_labels(edit folder, path)
   (pages, renames) = folder.plan()
-  if options.dry_run { print_renames(renames) } else { rename_and_print(folder, renames) }
+  if options.dry_run { print_renames(renames) } else { rename_and_print(folder, pages, renames) }
 
   contents = Contents.of(pages, options.pages)
   for line in contents.lines { Console.print(line) }
@@ -140,9 +140,9 @@ fn read_labels(edit folder: Chapter, path: Path) -> u8 {
   max(worst, io.report(turned_down, "tonelabel: {name}: no labeled pages"))
 }
 
-fn rename_and_print(folder: Chapter, renames: [Rename]) {
+fn rename_and_print(folder: Chapter, pages: [Page], renames: [Rename]) {
   var made = List<Rename>()
-  folder.rename(renames, edit made) catch e {
+  folder.rename(pages, renames, edit made) catch e {
     print_renames(made)
     fail e
   }

@@ -14,6 +14,9 @@ pub data Rename { from: Text, to: Text }
 // The folder that `--shelve` puts the spares in.
 pub const shelf_name = "spares"
 
+// The longest name that disks take, in bytes.
+const max_name_size = 255
+
 pub fn final_name(page: u16) -> Text { "p{page.zero_pad(3)}.pbm" }
 
 fn spare_prefix(label: Label) -> Text { "p{label.page.zero_pad(3)}-r{label.revision}-" }
@@ -235,15 +238,19 @@ pub data Move { file: Text, from: Text, to: Text, is_last: Bool }
 // Makes the renames in order, so that each move is to a free name. A file that has the name steps
 // aside until its own turn. `holders` gives the file that has each name that's taken.
 //
+// A spare steps aside on its way to the shelf, too. A save can replace it under its own name at any
+// moment, so only under a name that no other program knows can it be checked before it's put away.
+//
 // If a run stops after any move, the next one gives the files the same names that this one would
 // have. That's why finals come first, and why a waiting file's name is a page's, and sorts where
-// its old one did. (Only a name that begins with the whole of that one could come between them.)
+// its old one did. (Only a name that begins with all that's kept of that one could come between.)
 pub fn moves(planned: [Rename], holders: Map<Text, Text>) -> List<Move> {
   var all = List<Move>(), moved = Map<Text, Text>()
   for rename in planned {
-    if holders.get(rename.to) is some(holder) and not moved.has(holder) {
-      moved[holder] = waiting_name(holder, holders)
-      all.push(Move { file: holder, from: holder, to: moved[holder], is_last: false })
+    shelved = if is_on_shelf(rename.to) { rename.from } else { none }
+    if (holders.get(rename.to) else shelved) is some(file) and not moved.has(file) {
+      moved[file] = waiting_name(file, holders)
+      all.push(Move { file, from: file, to: moved[file], is_last: false })
     }
 
     from = moved.put(rename.from, rename.to) else rename.from
@@ -256,8 +263,9 @@ pub fn moves(planned: [Rename], holders: Map<Text, Text>) -> List<Move> {
 fn waiting_name(start: Str, holders: Map<Text, Text>) -> Text {
   var count = 1
   loop {
-    name = "{start}.moving-{count}.pbm"
-    if not holders.has(name.lower_ascii()) { return name }
+    end = ".moving-{count}.pbm"
+    name = start.first_bytes(max_name_size - end.size) + end
+    if not holders.has(name) and not holders.has(name.lower_ascii()) { return name }
     count += 1
   }
 }

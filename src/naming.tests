@@ -65,3 +65,8 @@ test "each move is to a free name, and a run that stops anywhere ends the same" 
 
 expect waiting_name("P001.PBM", Map.of_pairs([("p001.pbm.moving-1.pbm", "P001.PBM.moving-1.pbm")]))
   == "P001.PBM.moving-2.pbm"
+
+expect waiting_name("A.PBM", Map.of_pairs([("A.PBM.moving-1.pbm", "A.PBM.moving-1.pbm")]))
+  == "A.PBM.moving-2.pbm"
+
+expect waiting_name("{"頁".repeat(83)}.pbm", Map()) == "{"頁".repeat(80)}.moving-1.pbm"

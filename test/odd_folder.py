@@ -54,6 +54,12 @@ def check_odd_names():
     )
     assert contents_of("odd names")["p001-r1-2.pbm"] == page + b"2"
 
+    # On its way to the shelf, each waits under a longer name, which may have to be cut.
+    names += ["頁" * 83 + ".pbm", os.fsdecode(b"\xff" * 251 + b".pbm")]
+    fill("odd spares", {name: page + b"%d" % i for i, name in enumerate(names)})
+    assert run("restore", "odd spares", "--shelve")[0] == 0
+    assert contents_of("odd spares/spares") == {f"p001-r1-{i}.pbm": page + b"%d" % i for i in range(1, 6)}
+
     os.mkdir("no pages")
     assert run("restore", "no pages") == (1, "", "tonelabel: no pages: no labeled pages\n")
 
