@@ -59,6 +59,8 @@
   are next to one. Even then it fails if the new one has the name that `restore` would give it, and a
   page number that's neither the opened file's nor the one being written.
 - `read` goes on after a file that fails, and exits with the highest of the files' codes.
+- A run whose report can't be written still does all its work, and says so once, at the end. That goes
+  for `--help` too.
 - `prices` says `--out is an input` for the page that it's drawing, under any name. For any other
   file that it refuses, it says `OUT: it isn't a picture of prices, so it won't be replaced`, or why
   the file can't be read. An empty file that can't be read is refused too.

@@ -2,7 +2,7 @@
 import cli
 import io
 import printf
-import system
+import system { Stdout }
 import ./chapter { Chapter }
 import ./contents { Contents }
 import ./label { Label }
@@ -172,16 +172,28 @@ fn reporting(job: fn() -> u8 fails io.Error | NotAPage) -> u8 {
   }
 }
 
+// Returns a run's exit code, unless some of what it printed was lost.
+fn finish_report(code: u8) -> u8 {
+  :failed(reason) = Stdout.flush() else return code
+  reporting(() => fail io.Error { path: "standard output", reason })
+}
+
 fn main() -> u8 {
-  command = cli.read<Command>("tonelabel") catch e { return cli.report(e) }
-  match command {
+  command = cli.read<Command>("tonelabel", prints_help: false) catch e {
+    return finish_report(cli.report(e))
+  }
+
+  code = match command {
     :write(file, options) => reporting(() => write_label(file.path(), options))
-    :prices(file, options) => reporting(() => draw_prices(file.path(), options))
     :restore(folder, options) => reporting(() => restore(folder.path(), options))
     :read(files) => {
       var worst = done
       for file in files { worst = max(worst, reporting(() => read_label(file.path()))) }
       worst
     }
+    // This prints no report, and has already failed if its picture was lost.
+    :prices(file, options) => return reporting(() => draw_prices(file.path(), options))
   }
+
+  finish_report(code)
 }
