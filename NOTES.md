@@ -43,7 +43,8 @@
 - The page number and the revision each run from 0 to 65,535.
 - These limits are accepted, and README.md has to go on stating them: small marks in tone can be
   flipped, two flips together can change a dot, coarse or dark tone is refused, an edited page can
-  keep its label, and a save in the instant of the rename is lost.
+  keep its label, a save in the instant of the rename is lost, an editor that's left open across a
+  `restore` can destroy another page, and only `--pages` shows a missing first or last page.
 - Writing the label that a page already has succeeds, with no flips, and leaves the file alone.
   Like any label that's reported, it then survives a power cut.
 - A new label doesn't undo the old one's flips, so each revision adds a few more.
