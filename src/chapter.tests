@@ -697,6 +697,23 @@ test "nor does it label another revision of its page" with scenarios {
   expect_other_page_is_kept(shaded_page(2, 1, 1), 1, shaded_page(drawing, 1, 5), upset)
 }
 
+test "two writes of a final take turns, unless the first makes it look like another page"
+    with scenarios {
+  (at_first, wanted, code) = each((1, 1, 0), (1, 9, 0), (9, 1, 0), (9, 9, 2))
+  with_folder([("p001.pbm", shaded_page(1, at_first, 1))], () => {
+    (written, other) = sim.pause_at_file_operation(
+      2,
+      1m,
+      () => run_command("write ch/p001.pbm --page {wanted} --revision 3"),
+      _ => run_command("write ch/p001.pbm --page 1 --revision 2"),
+    )
+
+    expect written.exit_code == code and other?.exit_code == 0
+    label = if code == 0 { "page {wanted}, revision 3" } else { "page 1, revision 2" }
+    expect run_command("read ch/p001.pbm").stdout == "ch/p001.pbm: {label}\n"
+  })
+}
+
 // Has another program save a file before each of a run's file operations in turn, and passes on the
 // run's result and the files as they were just after the save.
 fn save_during_restore(name: Str, bytes: [u8], options: Str = "", check: fn(CommandResult, Files)) {
