@@ -68,7 +68,7 @@
 - Each gap that README.md and NOTES.md name for `--shelve`. Power cuts and disks that ignore capitals
   weren't tried, and the prices and the search weren't checked again.
 
-### Bugs
+### Bugs, both since fixed
 1. **A revision that's saved during `--shelve` can go on the shelf for good, while an older one stays
    the final.** The folder has page 1 at revision 1 in a.pbm, and at revision 2 in p001.pbm. Start
    `restore --shelve`, and rename revision 3 over a.pbm while a.pbm is being flushed to the disk. Then
@@ -87,7 +87,10 @@
    second listed only page 1 and exited with 0, so a chapter that lacks its last page passes as whole.
    This is close to the open question in NOTES.md, but there the user has been told once.
 
-### Findings for the owner to decide
+### Findings that the owner has since decided
+A page with no final now stays off the shelf, and a lost report gets a message and exit code 2. README.md
+states the limit on headers.
+
 - **The shelf isn't read, so an older revision can become a final with exit code 0.** p002.pbm was at
   revision 5, and a differing copy arrived, so both were shelved. Revision 1 came in the next batch and
   became p002.pbm. Simply running `--shelve` twice also turns exit code 1 into 0 if the page with no final
@@ -123,7 +126,7 @@
 
 The last review's two bugs are still open, since no code has changed.
 
-### Bug
+### Bug, since fixed
 1. **A `write` that's under way when `restore` renames its page can put the label on another page.** The
    folder ch has page 2, revision 1, in p001.pbm, and page 1, revision 1, in p002.pbm. Start
    `write ch/p001.pbm --page 2 --revision 2` under `strace -f -e inject=flock:delay_enter=2000000:when=1`,
@@ -136,6 +139,8 @@ The last review's two bugs are still open, since no code has changed.
    right file open. One that starts after the renames does the same, but README.md gives that limit.
 
 ### Findings for the owner to decide
+README.md now warns of the first. The other two are still open.
+
 - **An editor that was left open can destroy a different page after a `restore`.** README.md says that
   a save under an old name "gets the page that has that name by then", but not that the page is lost.
   After the swap above, saving page 2 as p001.pbm replaced the only copy of page 1. The next `restore`
