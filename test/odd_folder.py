@@ -1,5 +1,6 @@
 #!/usr/bin/env python3
 """Runs the built program's restore on odd names and files, on a long ring, with a shelf, and beside other runs."""
+import contextlib
 import fcntl
 import os
 import subprocess
@@ -144,9 +145,10 @@ def check_waiting_for_a_write():
 def wait_until_open(process, path):
     """Where there's no /proc to say so, this only waits a while."""
     for _ in range(1000 if os.path.isdir("/proc/self/fd") else 50):
-        files = Path(f"/proc/{process.pid}/fd").glob("*")
-        if any(os.path.realpath(file) == os.path.realpath(path) for file in files):
-            return
+        for file in Path(f"/proc/{process.pid}/fd").glob("*"):
+            with contextlib.suppress(FileNotFoundError):  # It has just closed that one.
+                if os.readlink(file) == os.path.realpath(path):
+                    return
         time.sleep(0.01)
 
 
