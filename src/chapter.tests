@@ -2,34 +2,16 @@
 import file_details
 import random
 import sim
-import system
 import server/scenarios { CommandResult, run_command, write_file }
 import ./drawing { grain }
 import ./main as tool
-
-type Files = Map<Text, List<u8>>
-
-// A page of 32 by 24 from the ticket. Its rows end in a run of "@".
-fn page(first_rows: Str, header: Str = "P4\n32 24\n") -> List<u8> {
-  concat([header, first_rows.pad_end(96, '@')])
+import ./samples {
+  p0_r0, p1_r0, p1_r1, p1_r9, p1_r10, p2_r0, p2_r1, p2_r1_again, p2_r2, p2_r3, p2_r3_redrawn, p2_r4,
+  p2_r5, p3_r1, p3_r2, p5_r1, p5_r2, p5_r4, p6_r1, p6_r2, p7_r1, p7_r2, p12_r3, p13_r2,
+  p13_r2_redrawn, p1000_r65535, unlabeled, with_header, with_speck,
 }
 
-const p1_r1 = page("BGLMH@AJFLHB@JB@HD@@@H")
-const p1_r9 = page("FFOHBKCDDLOJEFBAH@@@@H")
-const p1_r10 = page("BALANGCFNHMJHJEA@@@@@H")
-const p2_r0 = page("DLNDGMI@@GJDAJC@D")
-const p2_r1 = page("ADLAADCHFCMJLBG@HD")
-const p2_r3 = page("@KMMKAIBJCHDLFD@L")
-const p2_r3_redrawn = page("@KOLK@IJJCHDDFD@L".pad_end(92, '@') + "`")
-const p2_r5 = page("EFOMIKAN@CBFIN@@LD@@@@@@@H")
-const p3_r1 = page("FAK@OBC@OAGHDFBA@D@@@H@@@H")
-const p3_r2 = page("BFHICNCBEEEHIJEAHD@@@H@@@H")
-const p5_r1 = page("FBC@ND@BMLEHDFB@@@@@@@@@@H")
-const p5_r2 = page("BE@IBH@@GHGHIJE@H@@@@@@@@H")
-const p5_r4 = page("GHBI@BHLMHMJLBA@HD")
-const p13_r2 = page("FAC@LB@JLBONAJGADD@@@@@@@H")
-const p13_r2_redrawn = page("FAAALC@BLBONIJGADD@@@@@@@H".pad_end(92, '@') + "`")
-const unlabeled = page("")
+type Files = Map<Text, List<u8>>
 
 fn with_folder(files: [(Str, [u8])], scene: fn()) {
   scenarios.run(tool.main, autostart: false, () => {
@@ -103,8 +85,8 @@ test "names that are in a ring or are swapped are put right" with scenarios {
       ("p001.pbm", p2_r1),
       ("p002.pbm", p3_r1),
       ("p003.pbm", p1_r1),
-      ("p007.pbm", page("BDDMIFBHDAJB@JBAH")),
-      ("p007-r1-1.pbm", page("FCGDEJBJNEHBMFEA")),
+      ("p007.pbm", p7_r1),
+      ("p007-r1-1.pbm", p7_r2),
     ],
     () => {
       expect restore("ch --pages 8") == CommandResult {
@@ -142,8 +124,8 @@ test "names that are in a ring or are swapped are put right" with scenarios {
 test "a page whose newest copies differ has no final" with scenarios {
   with_folder(
     [
-      ("a.pbm", concat([page("DLFDDMJJCDBBDFF@@@@@@H", "P4\n# saved again\n32 24\n"), "tail"])),
-      ("p012.pbm", page("DLFDDMJJCDBBDFF@@@@@@H")),
+      ("a.pbm", concat([with_header(p12_r3, "P4\n# saved again\n32 24\n"), "tail"])),
+      ("p012.pbm", p12_r3),
       ("b.pbm", p13_r2),
       ("p013.pbm", p13_r2_redrawn),
       ("p013-r2-2.pbm", p13_r2),
@@ -164,7 +146,7 @@ test "a page whose newest copies differ has no final" with scenarios {
 }
 
 test "a page that lost its label keeps its name, and so does a folder" with scenarios {
-  with_folder([("p005.pbm", concat([p5_r4[..p5_r4.size - 1], "A"])), ("backup.pbm", p5_r4)], () => {
+  with_folder([("p005.pbm", with_speck(p5_r4)), ("backup.pbm", p5_r4)], () => {
     write_file("ch/p005-r4-1.pbm/readme.txt", "a folder\n")
     expect restore() == CommandResult {
       exit_code: 1,
@@ -176,11 +158,7 @@ test "a page that lost its label keeps its name, and so does a folder" with scen
 
 test "a damaged file is reported, and the rest are still renamed" with scenarios {
   with_folder(
-    [
-      ("cover.pbm", page("@JII@OKJIJENEFCAL@@@@@@@@H")),
-      ("cut.pbm", p1_r1[..p1_r1.size - 1]),
-      ("last.pbm", page("LLJCB@ALIAFFDNCADDA")),
-    ],
+    [("cover.pbm", p0_r0), ("cut.pbm", p1_r1[..p1_r1.size - 1]), ("last.pbm", p1000_r65535)],
     () => {
       expect restore("ch --pages 2") == CommandResult {
         exit_code: 2,
@@ -301,7 +279,7 @@ test "a wrong option or a folder that can't be listed is refused" with scenarios
 }
 
 test "--shelve moves every spare, and a dry run doesn't even make the shelf" with scenarios {
-  saved_again = concat([page("ADLAADCHFCMJLBG@HD", "P4\n# saved again\n32 24\n"), "tail"])
+  saved_again = concat([with_header(p2_r1, "P4\n# saved again\n32 24\n"), "tail"])
   with_folder(
     [
       ("FINAL.PBM", p1_r9),
@@ -334,7 +312,7 @@ test "--shelve moves every spare, and a dry run doesn't even make the shelf" wit
 }
 
 test "what's on the shelf stays there, and so does an unlabeled file in the folder" with scenarios {
-  altered = concat([p3_r1[..p3_r1.size - 1], "A"])
+  altered = with_speck(p3_r1)
   with_folder(
     [("a.pbm", p3_r1), ("fix.pbm", p3_r2), ("p003.pbm", p3_r1), ("sketch.pbm", altered)],
     () => {
@@ -443,8 +421,6 @@ test "the help describes --shelve" with scenarios {
 }
 
 // Two pages have each other's names, and one of them has a copy that comes after it.
-const p2_r1_again = page("ADLAADCHFCMJLBG@HD", "P4 # again\n32 24\n")
-
 const tangle: Files =
   Map.of_pairs([("p001.pbm", p2_r1), ("p002.pbm", p1_r1), ("z.pbm", p2_r1_again)])
 
@@ -951,10 +927,10 @@ test "every file of a page with no final stays in the folder, and the next run s
   with_folder(
     [
       ("a.pbm", p1_r1),
-      ("old.pbm", page("GONHNIKB@HOLMBF@D@@@@H")),
+      ("old.pbm", p1_r0),
       ("b.pbm", p2_r3),
       ("c.pbm", p2_r3_redrawn),
-      ("p002.pbm", page("ECOHMHCJLGOJAN@@@D")),
+      ("p002.pbm", p2_r2),
     ],
     () => {
       pages = lines(["page 1: revision 1", "page 2: revision 3, but its copies differ"])
@@ -1009,11 +985,7 @@ test "a newer revision outlasts an old one that's half copied into the final's n
 
 test "once a page has a final, the copies that differed are shelved" with scenarios {
   with_folder(
-    [
-      ("fix.pbm", page("@NMHOBKFFGEHDFD@@@@@@@@@@H")),
-      ("p002-r3-1.pbm", p2_r3),
-      ("p002-r3-2.pbm", p2_r3_redrawn),
-    ],
+    [("fix.pbm", p2_r4), ("p002-r3-1.pbm", p2_r3), ("p002-r3-2.pbm", p2_r3_redrawn)],
     () => {
       write_file("ch/spares/p002-r3-1.pbm", p2_r3)
       expect restore("ch --shelve") == CommandResult {
@@ -1032,10 +1004,10 @@ test "a file that stays in the folder can take the name of one that's shelved" w
   with_folder(
     [
       ("backup.pbm", p5_r4),
-      ("p005-r4-1.pbm", page("EACLG@B@MC@@HNG@@@@@@H@@@H")),
+      ("p005-r4-1.pbm", p6_r1),
       ("p005-r4-7.pbm", p5_r4),
-      ("p005.pbm", concat([p5_r4[..p5_r4.size - 1], "A"])),
-      ("p006.pbm", page("AF@EKLBBGGB@EB@@H@@@@H@@@H")),
+      ("p005.pbm", with_speck(p5_r4)),
+      ("p006.pbm", p6_r2),
     ],
     () => {
       write_file("ch/spares/p005-r4-1.pbm", p5_r4)

@@ -5,6 +5,7 @@ import server/scenarios { CommandResult, read_file_bytes, run_command, write_fil
 import ./drawing { Drawing, grain, is_tone, sketch }
 import ./parity
 import ./plain
+import ./samples { p1_r1, p2_r1, p12_r3, with_header }
 
 fn with_tool(scene: fn()) { scenarios.run(main, autostart: false, scene) }
 
@@ -263,14 +264,14 @@ test "a label that's reported for a page that was just copied in lasts" with sce
   name = each("pages/a", "link")
   scenarios.run(main, autostart: false, files: [("pages/other", [])], () => {
     make_link("pages/a", "link")
-    scenarios.main_host().run_function(() => io.save("pages/a", page_one, durable: false))
+    scenarios.main_host().run_function(() => io.save("pages/a", p1_r1, durable: false))
     expect run_command("write {name} --page 1 --revision 1")
       == CommandResult { stdout: "{name}: page 1, revision 1 (0 flips, cost 0)\n" }
 
     // The power is cut. Each seed loses other writes that weren't synced, and 0 loses them all.
     seed = each(0..10)
     scenarios.main_host().edit_disk(disk => disk.restart(seed))
-    expect contents("pages/a") == page_one
+    expect contents("pages/a") == p1_r1
     expect run_command("read pages/a") == CommandResult { stdout: "pages/a: page 1, revision 1\n" }
   })
 }
@@ -457,16 +458,9 @@ test "the picture of prices shows each price, and leaves protected pixels as the
   })
 }
 
-// A page of 32 by 24 that an earlier release labeled. Its rows end in a run of "@".
-fn labeled_earlier(first_rows: Str, header: Str = "P4\n32 24\n") -> List<u8> {
-  concat([header, first_rows.pad_end(96, '@')])
-}
-
-const page_one = labeled_earlier("BGLMH@AJFLHB@JB@HD@@@H")
-
 test "a page whose header lines end in a carriage return alone is read" with scenarios {
   with_tool(() => {
-    write_file("old.pbm", labeled_earlier("DLFDDMJJCDBBDFF@@@@@@H", "P4\r# inked\r32 24\r"))
+    write_file("old.pbm", with_header(p12_r3, "P4\r# inked\r32 24\r"))
     expect run_command("read old.pbm") == CommandResult { stdout: "old.pbm: page 12, revision 3\n" }
   })
 }
@@ -476,12 +470,11 @@ fn wont_replace(out: Str) -> CommandResult {
 }
 
 test "prices --out *.pbm leaves both pages as they were" with scenarios {
-  page_two = labeled_earlier("ADLAADCHFCMJLBG@HD")
   with_tool(() => {
-    write_file("a.pbm", page_one)
-    write_file("b.pbm", page_two)
+    write_file("a.pbm", p1_r1)
+    write_file("b.pbm", p2_r1)
     expect run_command("prices --out a.pbm b.pbm") == wont_replace("a.pbm")
-    expect contents("a.pbm") == page_one and contents("b.pbm") == page_two
+    expect contents("a.pbm") == p1_r1 and contents("b.pbm") == p2_r1
     expect run_command("read a.pbm b.pbm")
       == CommandResult { stdout: "a.pbm: page 1, revision 1\nb.pbm: page 2, revision 1\n" }
   })
@@ -489,7 +482,7 @@ test "prices --out *.pbm leaves both pages as they were" with scenarios {
 
 test "prices doesn't replace a scan, a script or a picture without its two lines" with scenarios {
   with_tool(() => {
-    write_file("a.pbm", page_one)
+    write_file("a.pbm", p1_r1)
     for work in [
       "P5\n# tonelabel prices, retouched\n2 1\n255\nAB",
       "P5\r\n# tonelabel prices\r\n2 1\r\n255\nAB",
@@ -507,7 +500,7 @@ test "prices doesn't replace a scan, a script or a picture without its two lines
 
 test "prices replaces an empty file, and then its own picture" with scenarios {
   with_tool(() => {
-    write_file("a.pbm", page_one)
+    write_file("a.pbm", p1_r1)
     write_file("p.pgm", "")
     for _ in 0..2 {
       expect run_command("prices a.pbm --out p.pgm") == CommandResult {}
@@ -525,7 +518,7 @@ fn set_mode(path: Path, mode: Int) {
 test "prices leaves a file that it may write but can't read" with scenarios {
   work = each("", "P5\n# tonelabel prices\n", "their page")
   with_tool(() => {
-    write_file("a", page_one)
+    write_file("a", p1_r1)
     write_file("b", work)
     set_mode("b", 0o200)
     expect run_command("prices a --out b") == failure(2, "b: access is denied")
