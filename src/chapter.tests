@@ -4,7 +4,7 @@ import random
 import sim
 import server/scenarios { CommandResult, run_command, write_file }
 import ./drawing { grain }
-import ./main as tool
+import ./machine { as_another_program, cut_power, failure, make_link, set_mode, with_tool }
 import ./samples {
   p0_r0, p1_r0, p1_r1, p1_r9, p1_r10, p2_r0, p2_r1, p2_r1_again, p2_r2, p2_r3, p2_r3_redrawn, p2_r4,
   p2_r5, p3_r1, p3_r2, p5_r1, p5_r2, p5_r4, p6_r1, p6_r2, p7_r1, p7_r2, p12_r3, p13_r2,
@@ -14,8 +14,8 @@ import ./samples {
 type Files = Map<Text, List<u8>>
 
 fn with_folder(files: [(Str, [u8])], scene: fn()) {
-  scenarios.run(tool.main, autostart: false, () => {
-    scenarios.main_host().run_function(() => {
+  with_tool(() => {
+    as_another_program(() => {
       io.make_folders("ch")
       for (name, bytes) in files { io.save("ch/{name}", bytes) }
     })
@@ -26,15 +26,13 @@ fn with_folder(files: [(Str, [u8])], scene: fn()) {
 
 // Returns the regular files that are directly in the folder or on its shelf.
 fn files() -> Files {
-  scenarios.main_host().run_function(() => {
+  as_another_program(() => {
     regular = io.walk("ch", below => below == "spares").filter(entry => entry.stat.kind is :file)
     Map.of(regular, entry => (entry.name, io.read(entry.path)))
   })
 }
 
-fn has_shelf() -> Bool {
-  scenarios.main_host().run_function(() => io.exists("ch/spares"))
-}
+fn has_shelf() -> Bool { as_another_program(() => io.exists("ch/spares")) }
 
 fn expect_files(expected: [(Str, [u8])]) {
   expect files() == Map.of(expected, ((name, bytes)) => (Text(name), copy bytes))
@@ -178,7 +176,7 @@ test "a damaged file is reported, and the rest are still renamed" with scenarios
 test "a file that's unlabeled or unreadable gets read's message and code" with scenarios {
   (bytes, mode, code) = each((unlabeled, 0o600, 1), (p2_r1, 0o200, 2))
   with_folder([("p001.pbm", p1_r1), ("odd one.pbm", bytes)], () => {
-    scenarios.main_host().run_function(() => file_details.chmod("ch/odd one.pbm", mode))
+    set_mode("ch/odd one.pbm", mode)
     stderr = run_command("read 'ch/odd one.pbm'").stderr
     expect run_command("restore ch")
       == CommandResult { exit_code: code, stdout: "page 1: revision 1\n", stderr }
@@ -198,16 +196,15 @@ test "a slash after the folder isn't doubled in a message" with scenarios {
 test "a folder that can't be read or entered is refused" with scenarios {
   mode = each(0o300, 0o600)
   with_folder([("A.pbm", p1_r1)], () => {
-    scenarios.main_host().run_function(() => file_details.chmod("ch", mode))
-    expect run_command("restore ch")
-      == CommandResult { exit_code: 2, stderr: "tonelabel: ch: access is denied\n" }
+    set_mode("ch", mode)
+    expect run_command("restore ch") == failure(2, "ch: access is denied")
   })
 }
 
 test "a link is passed over, but its name is taken" with scenarios {
   target: Path = each("a.pbm", "nothing")
   with_folder([("a.pbm", p1_r1)], () => {
-    scenarios.main_host().run_function(() => file_details.make_symlink(target, "ch/p001.pbm"))
+    make_link(target, "ch/p001.pbm")
     expect restore() == CommandResult {
       exit_code: 1,
       stdout: "a.pbm -> p001-r1-1.pbm\npage 1: revision 1, but p001.pbm is in the way\n",
@@ -271,8 +268,7 @@ test "a wrong option or a folder that can't be listed is refused" with scenarios
       expect run_command("restore {arguments}") is CommandResult { exit_code: 2, stdout: "", .. }
     }
 
-    expect restore("x")
-      == CommandResult { exit_code: 2, stderr: "tonelabel: x: no such file or folder\n" }
+    expect restore("x") == failure(2, "x: no such file or folder")
     expect restore("ch/a.pbm") is CommandResult { exit_code: 2, stdout: "", .. }
     expect_files([("a.pbm", p1_r1)])
   })
@@ -347,10 +343,7 @@ test "the shelf isn't read, and anything there takes up its name" with scenarios
   ignores_case = each(false, true)
   with_folder([("a.pbm", p5_r1), ("b.pbm", p5_r2), ("p005-r1-4.pbm", "damaged")], () => {
     write_file("ch/spares/p005-r1-1.pbm/readme.txt", "a folder\n")
-    scenarios.main_host().run_function(() => {
-      file_details.make_symlink("nothing", "ch/spares/p005-r1-2.pbm")
-    })
-
+    make_link("nothing", "ch/spares/p005-r1-2.pbm")
     write_file("ch/spares/P005-R1-3.PBM", "damaged")
     write_file("ch/spares/p005.pbm", p5_r4)
     scenarios.main_host().edit_disk(disk => { disk.ignores_case = ignores_case })
@@ -381,15 +374,13 @@ test "the shelf isn't made until a spare needs it" with scenarios {
 test "a shelf that isn't a folder is refused, but only with --shelve" with scenarios {
   link: Path? = each(none, "old", "a.pbm", "nothing", ".", "..")
   with_folder([("a.pbm", p5_r1), ("b.pbm", p5_r2)], () => {
-    scenarios.main_host().run_function(() => {
-      io.make_folders("ch/old")
-      match link {
-        some(target) => file_details.make_symlink(target, "ch/spares")
-        none => io.save("ch/spares", "to do\n")
-      }
-    })
+    as_another_program(() => io.make_folders("ch/old"))
+    match link {
+      some(target) => make_link(target, "ch/spares")
+      none => write_file("ch/spares", "to do\n")
+    }
 
-    refusal = CommandResult { exit_code: 2, stderr: "tonelabel: ch/spares: it isn't a folder\n" }
+    refusal = failure(2, "ch/spares: it isn't a folder")
     before = files()
     expect restore("ch --shelve") == refusal and restore("ch/ --shelve") == refusal
     expect files() == before
@@ -397,7 +388,7 @@ test "a shelf that isn't a folder is refused, but only with --shelve" with scena
       == CommandResult { stdout: "a.pbm -> p005-r1-1.pbm\nb.pbm -> p005.pbm\npage 5: revision 2\n" }
 
     // That holds even if nothing would go there.
-    scenarios.main_host().run_function(() => io.remove("ch/p005-r1-1.pbm"))
+    as_another_program(() => io.remove("ch/p005-r1-1.pbm"))
     expect restore("ch --shelve") == refusal
   })
 }
@@ -405,9 +396,9 @@ test "a shelf that isn't a folder is refused, but only with --shelve" with scena
 test "a shelf that can't be listed is refused, but only with --shelve" with scenarios {
   mode = each(0o000, 0o300)
   with_folder([("a.pbm", p5_r1)], () => {
-    scenarios.main_host().run_function(() => file_details.make_folder("ch/spares", mode))
-    expect run_command("restore ch --shelve")
-      == CommandResult { exit_code: 2, stderr: "tonelabel: ch/spares: access is denied\n" }
+    as_another_program(() => io.make_folders("ch/spares"))
+    set_mode("ch/spares", mode)
+    expect run_command("restore ch --shelve") == failure(2, "ch/spares: access is denied")
     expect run_command("restore ch")
       == CommandResult { stdout: "a.pbm -> p005.pbm\npage 5: revision 1\n" }
   })
@@ -430,9 +421,6 @@ const untangled: Files =
 fn with_tangle(scene: fn()) {
   with_folder(tangle.map((name, bytes) => (name[..], bytes[..])), scene)
 }
-
-// Each seed loses other changes that weren't synced, and 0 loses them all.
-fn cut_power(seed: Int) { scenarios.main_host().edit_disk(disk => disk.restart(seed)) }
 
 fn expect_reported_renames(report: Str) {
   for line in report.lines() {
@@ -491,7 +479,7 @@ test "a run that follows a kill at any point finishes the job, and that lasts" w
 test "a power cut loses no page, even if a killed run freed a name and never synced that"
     with scenarios {
   with_tangle(() => {
-    scenarios.main_host().run_function(() => {
+    as_another_program(() => {
       io.rename_new("ch/p001.pbm", "ch/p001.pbm.moving-1.pbm", durable: false)
     })
 
@@ -590,10 +578,7 @@ test "a write whose page is renamed before its turn doesn't label the page that 
     )
 
     expect restored?.exit_code == 0
-    expect written == CommandResult {
-      exit_code: 2,
-      stderr: "tonelabel: ch/p001.pbm: it has changed since it was read\n",
-    }
+    expect written == failure(2, "ch/p001.pbm: it has changed since it was read")
 
     expect_files([("p001.pbm", one), ("p002.pbm", two)])
   })
@@ -603,7 +588,6 @@ test "a write whose page is renamed before its turn doesn't label the page that 
 type Upset = restored | shelved | relabeled_and_restored | swapped | moved_over | copied_over
 
 fn Upset.cause(self) {
-  host = scenarios.main_host()
   match self {
     :restored => _ = run_command("restore ch")
     :shelved => _ = run_command("restore ch --shelve")
@@ -611,9 +595,9 @@ fn Upset.cause(self) {
       expect run_command("write ch/p001.pbm --page 2 --revision 2").exit_code == 0
       _ = run_command("restore ch")
     }
-    :swapped => _ = host.run_function(() => io.swap("ch/p001.pbm", "ch/p002.pbm"))
-    :moved_over => host.run_function(() => io.rename("ch/p002.pbm", "ch/p001.pbm"))
-    :copied_over => host.run_function(() => {
+    :swapped => _ = as_another_program(() => io.swap("ch/p001.pbm", "ch/p002.pbm"))
+    :moved_over => as_another_program(() => io.rename("ch/p002.pbm", "ch/p001.pbm"))
+    :copied_over => as_another_program(() => {
       io.open_to_write("ch/p001.pbm").write_at(0, io.read("ch/p002.pbm"))
       time = system.FileTime.from_seconds(1)
       file_details.set_times("ch/p001.pbm", time, time)
@@ -702,7 +686,7 @@ fn save_during_restore(name: Str, bytes: [u8], options: Str = "", check: fn(Comm
         1m,
         () => run_command("restore ch {options}"),
         _ => {
-          scenarios.main_host().run_function(() => {
+          as_another_program(() => {
             if naming.is_on_shelf(name) { io.make_folders("ch/spares") }
             io.Folder.open_to_edit("ch").save(name, bytes)
           })
@@ -747,7 +731,7 @@ fn with_tangle_to_shelve(has_earlier_spare: Bool, scene: fn(Files)) {
   shelved["spares/p002-r1-{if has_earlier_spare { 2 } else { 1 }}.pbm"] = p2_r1_again
   with_tangle(() => {
     if has_earlier_spare {
-      scenarios.main_host().run_function(() => {
+      as_another_program(() => {
         io.make_folders("ch/spares")
         io.save("ch/spares/p002-r1-1.pbm", unlabeled)
       })
@@ -784,7 +768,7 @@ test "a power cut loses no page, even if a killed run shelved it and never synce
     with scenarios {
   options = each("--shelve", "")
   with_tangle(() => {
-    scenarios.main_host().run_function(() => {
+    as_another_program(() => {
       io.make_folders("ch/spares")
       io.rename_new("ch/z.pbm", "ch/spares/p002-r1-1.pbm", durable: false)
     })
@@ -797,7 +781,7 @@ test "a power cut loses no page, even if a killed run shelved it and never synce
 
 test "a page with no final stays off the shelf while a file can't be read" with scenarios {
   with_folder([("a.pbm", p5_r1), ("b.pbm", p5_r2), ("c.pbm", p1_r1), ("p001.pbm", p2_r1)], () => {
-    scenarios.main_host().run_function(() => file_details.chmod("ch/p001.pbm", 0o200))
+    set_mode("ch/p001.pbm", 0o200)
     expected = CommandResult {
       exit_code: 2,
       stdout: lines([
@@ -814,7 +798,7 @@ test "a page with no final stays off the shelf while a file can't be read" with 
     expect run_command("restore ch --shelve --dry-run") == expected
     expect run_command("restore ch --shelve") == expected
 
-    scenarios.main_host().run_function(() => file_details.chmod("ch/p001.pbm", 0o600))
+    set_mode("ch/p001.pbm", 0o600)
     expect restore("ch --shelve").stderr == ""
     expect_files([
       ("p001.pbm", p1_r1),
@@ -1063,7 +1047,7 @@ test "in any batches, --shelve changes no final, page line or exit code, even if
   names = ["a.pbm", "b.pbm", "p001.pbm", "p002.pbm", "p002-r3-1.pbm", "z.pbm"]
   pages = [p1_r1, p1_r9, p2_r1, p2_r1_again, p2_r3, p2_r3_redrawn, p2_r5, unlabeled]
   with_folder([], () => {
-    scenarios.main_host().run_function(() => io.make_folders("twin"))
+    as_another_program(() => io.make_folders("twin"))
     var half_copied = List<(Text, List<u8>)>()
     for _ in 0..4 {
       var batch = replace(edit half_copied, [])
@@ -1107,7 +1091,7 @@ test "a revision that's saved over a spare during --shelve is the next run's fin
         operation,
         1m,
         () => run_command("restore ch --shelve"),
-        _ => scenarios.main_host().run_function(() => io.save("ch/a.pbm", p1_r10)),
+        _ => as_another_program(() => io.save("ch/a.pbm", p1_r10)),
       )
 
       has_ended = saved is none
@@ -1123,7 +1107,7 @@ test "a revision that's saved over a spare during --shelve is the next run's fin
 type Save = renamed | unseen
 
 fn Save.make(self, path: Path, bytes: [u8]) {
-  scenarios.main_host().run_function(() => match io.stat(path) {
+  as_another_program(() => match io.stat(path) {
     some(before) if self is :unseen => {
       io.open_to_write(path).write_at(0, bytes)
       file_details.set_times(path, before.modified, before.modified)

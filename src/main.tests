@@ -1,13 +1,15 @@
 // These tests run the real main on a simulated machine.
 import file_details
 import sim
-import server/scenarios { CommandResult, read_file_bytes, run_command, write_file }
+import server/scenarios { CommandResult, run_command, write_file }
 import ./drawing { Drawing, grain, is_tone, sketch }
+import ./machine {
+  as_another_program, contents, cut_power, failure, make_link, set_mode, small_page,
+  with_small_page, with_tool,
+}
 import ./parity
 import ./plain
 import ./samples { p1_r1, p2_r1, p12_r3, with_header }
-
-fn with_tool(scene: fn()) { scenarios.run(main, autostart: false, scene) }
 
 // Inks pixels of a blank page until its sums spell the label, by fixing the lowest wrong sum each
 // time. The page is taller than a strip.
@@ -26,10 +28,6 @@ fn labeled_by_hand(label: Label) -> Drawing {
   }
 
   page
-}
-
-fn failure(exit_code: u8, message: Str) -> CommandResult {
-  CommandResult { exit_code, stderr: "tonelabel: {message}\n" }
 }
 
 test "reading needs only the sums" with scenarios {
@@ -102,8 +100,6 @@ fn flipped_pixels(page: Drawing, file: [u8]) -> List<(Int, Int)> {
 
   pixels
 }
-
-fn contents(name: Str) -> List<u8> { read_file_bytes(name) else panic("{name} is missing") }
 
 test "any label reads back, and no protected pixel changes" (label: Label, seed: u32)
     with scenarios {
@@ -236,25 +232,12 @@ test "a label that's out of range or incomplete is refused" with scenarios {
   })
 }
 
-// A small page keeps these tests quick, as they run each command many times.
-fn with_small_page(scene: fn()) {
-  file = grain(64, 64, 12, 1).file()
-  scenarios.run(main, autostart: false, files: [("a", file)], scene)
-}
-
 test "whatever fails, the file is the old page or the labeled one" with scenarios {
   with_small_page(() => scenarios.check_all_or_nothing("write a --page 1 --revision 2"))
 }
 
-fn make_link(target: Path, at: Path) {
-  scenarios.main_host().edit_disk(disk => {
-    with Fs, Disk, FileInfo, FileControl = edit disk { file_details.make_symlink(target, at) }
-  })
-}
-
 test "a label that's written through a link to another folder lasts" with scenarios {
-  file = grain(64, 64, 12, 1).file()
-  scenarios.run(main, autostart: false, files: [("pages/a", file)], () => {
+  with_tool([("pages/a", small_page().file())], () => {
     make_link("pages/a", "link")
     scenarios.check_all_or_nothing("write link --page 1 --revision 2")
   })
@@ -262,15 +245,13 @@ test "a label that's written through a link to another folder lasts" with scenar
 
 test "a label that's reported for a page that was just copied in lasts" with scenarios {
   name = each("pages/a", "link")
-  scenarios.run(main, autostart: false, files: [("pages/other", [])], () => {
+  with_tool([("pages/other", [])], () => {
     make_link("pages/a", "link")
-    scenarios.main_host().run_function(() => io.save("pages/a", p1_r1, durable: false))
+    as_another_program(() => io.save("pages/a", p1_r1, durable: false))
     expect run_command("write {name} --page 1 --revision 1")
       == CommandResult { stdout: "{name}: page 1, revision 1 (0 flips, cost 0)\n" }
 
-    // The power is cut. Each seed loses other writes that weren't synced, and 0 loses them all.
-    seed = each(0..10)
-    scenarios.main_host().edit_disk(disk => disk.restart(seed))
+    cut_power(each(0..10))
     expect contents("pages/a") == p1_r1
     expect run_command("read pages/a") == CommandResult { stdout: "pages/a: page 1, revision 1\n" }
   })
@@ -314,7 +295,7 @@ test "a write follows another's file on a disk that hides the old one, as NFS do
       2,
       1m,
       () => run_command("write a --page 1 --revision 2"),
-      _ => scenarios.main_host().run_function(() => {
+      _ => as_another_program(() => {
         io.rename("a", ".nfs0001")
         io.rename("b", "a")
       }),
@@ -363,7 +344,7 @@ type Sign = size | time | identity
 type SaveOutcome = was_labeled | stopped_the_write | lost | came_after
 
 fn save_with_one_sign(path: Path, file: [u8], sign: Sign) {
-  scenarios.main_host().run_function(() => {
+  as_another_program(() => {
     before = io.open(path).stat()
     if sign is :identity { io.save(path, file) } else { io.open_to_write(path).write_at(0, file) }
     time = if sign is :time { system.FileTime.from_seconds(1) } else { before.modified }
@@ -379,13 +360,13 @@ test "another program's save is kept, even if only its size, time or identity sh
     with scenarios {
   // The pixels are the same, so the sums can't give the save away.
   sign = each(Sign.all)
-  rows = grain(64, 64, 12, 1).rows()
+  rows = small_page().rows()
   ours = concat(["P4 64 64 ", rows, "ours"])
   theirs = concat(["P4 64 64 ", rows, if sign is :size { "a longer end" } else { "hers" }])
   var outcomes = List<SaveOutcome>(), operation = 0, has_ended = false
   while not has_ended {
     operation += 1
-    scenarios.run(main, autostart: false, files: [("a", ours)], () => {
+    with_tool([("a", ours)], () => {
       (written, saved) = sim.pause_at_file_operation(
         operation,
         1m,
@@ -506,12 +487,6 @@ test "prices replaces an empty file, and then its own picture" with scenarios {
       expect run_command("prices a.pbm --out p.pgm") == CommandResult {}
       expect contents("p.pgm").starts_with("P5\n# tonelabel prices\n32 24\n255\n")
     }
-  })
-}
-
-fn set_mode(path: Path, mode: Int) {
-  scenarios.main_host().edit_disk(disk => {
-    with Fs, Disk, FileInfo, FileControl = edit disk { file_details.chmod(path, mode) }
   })
 }
 
