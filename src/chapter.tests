@@ -4,7 +4,9 @@ import random
 import sim
 import server/scenarios { CommandResult, run_command, write_file }
 import ./drawing { grain }
-import ./machine { as_another_program, cut_power, failure, make_link, set_mode, with_tool }
+import ./machine {
+  as_another_program, at_each_pause, cut_power, failure, make_link, run_paused, set_mode, with_tool,
+}
 import ./samples {
   p0_r0, p1_r0, p1_r1, p1_r9, p1_r10, p2_r0, p2_r1, p2_r1_again, p2_r2, p2_r3, p2_r3_redrawn, p2_r4,
   p2_r5, p3_r1, p3_r2, p5_r1, p5_r2, p5_r4, p6_r1, p6_r2, p7_r1, p7_r2, p12_r3, p13_r2,
@@ -458,22 +460,15 @@ test "whatever fails, no page is lost, what's reported lasts, and another run fi
 
 test "a run that follows a kill at any point finishes the job, and that lasts" with scenarios {
   set_time_limit(120s)
-  var operation = 0, has_ended = false
-  while not has_ended {
-    operation += 1
-    for seed in 0..4 {
-      with_tangle(() => {
-        (_, killed) =
-          sim.pause_at_file_operation(operation, 1m, () => run_command("restore ch"), sim.kill)
-        has_ended = killed is none
+  seed = each(0..4)
+  at_each_pause((edit pause) => with_tangle(() => {
+    _ = pause.run("restore ch", sim.kill)
 
-        // The killed run's last rename may not be on the disk, and this run builds on it.
-        expect run_command("restore ch").exit_code == 0
-        cut_power(seed)
-        expect files() == untangled
-      })
-    }
-  }
+    // The killed run's last rename may not be on the disk, and this run builds on it.
+    expect run_command("restore ch").exit_code == 0
+    cut_power(seed)
+    expect files() == untangled
+  }))
 }
 
 test "a power cut loses no page, even if a killed run freed a name and never synced that"
@@ -545,24 +540,13 @@ test "a write and a restore at once never cost a page, whichever is held up" wit
   // The write's file is about to give its name to page 1, which has too little shading to change.
   commands = ["write ch/p001.pbm --page 2 --revision 2", "restore ch"]
   held_up = each(0, 1)
-  var operation = 0, has_ended = false
-  while not has_ended {
-    operation += 1
-    with_folder([("p001.pbm", shaded), ("p002.pbm", p1_r1)], () => {
-      (first, second) = sim.pause_at_file_operation(
-        operation,
-        1m,
-        () => run_command(commands[held_up]),
-        _ => run_command(commands[1 - held_up]),
-      )
-
-      has_ended = second is none
-      revision = if "{first.stdout}{second?.stdout else ""}".contains("flips") { 2 } else { 1 }
-      expect run_command("restore ch").exit_code == 0
-      expect files().keys() == ["p001.pbm", "p002.pbm"] and files()["p001.pbm"] == p1_r1
-      expect run_command("read ch/p002.pbm").stdout == "ch/p002.pbm: page 2, revision {revision}\n"
-    })
-  }
+  at_each_pause((edit pause) => with_folder([("p001.pbm", shaded), ("p002.pbm", p1_r1)], () => {
+    (first, second) = pause.run(commands[held_up], _ => run_command(commands[1 - held_up]))
+    revision = if "{first.stdout}{second?.stdout else ""}".contains("flips") { 2 } else { 1 }
+    expect run_command("restore ch").exit_code == 0
+    expect files().keys() == ["p001.pbm", "p002.pbm"] and files()["p001.pbm"] == p1_r1
+    expect run_command("read ch/p002.pbm").stdout == "ch/p002.pbm: page 2, revision {revision}\n"
+  }))
 }
 
 test "a write whose page is renamed before its turn doesn't label the page that gets the name"
@@ -570,12 +554,8 @@ test "a write whose page is renamed before its turn doesn't label the page that 
   (one, two) = (shaded_page(1, 1, 1), shaded_page(2, 2, 1))
   with_folder([("p001.pbm", two), ("p002.pbm", one)], () => {
     // Its first file operation opens the page.
-    (written, restored) = sim.pause_at_file_operation(
-      2,
-      1m,
-      () => run_command("write ch/p001.pbm --page 2 --revision 2"),
-      _ => run_command("restore ch"),
-    )
+    (written, restored) =
+      run_paused(2, "write ch/p001.pbm --page 2 --revision 2", _ => run_command("restore ch"))
 
     expect restored?.exit_code == 0
     expect written == failure(2, "ch/p001.pbm: it has changed since it was read")
@@ -617,14 +597,12 @@ fn expect_other_page_is_kept(opened: [u8], number: Int, other: [u8], upset: Upse
 
   // What's copied into the very file that it opened, before its first look, is the page that it
   // opened.
-  var operation = if upset is :copied_over { 2 } else { 1 }
-  var chances_to_lose = 0, has_ended = false
-  while not has_ended {
-    operation += 1
-    with_folder([("p001.pbm", opened), ("p002.pbm", other)], () => {
-      (written, caused) =
-        sim.pause_at_file_operation(operation, 1m, () => run_command(command), _ => upset.cause())
-      has_ended = caused is none
+  first = if upset is :copied_over { 3 } else { 2 }
+  var chances_to_lose = 0
+  at_each_pause(
+    first,
+    (edit pause) => with_folder([("p001.pbm", opened), ("p002.pbm", other)], () => {
+      (written, _) = pause.run(command, _ => upset.cause())
       after = files()
       if not after.values().has(copy other) {
         // It's the opened page that's there, and never the other one with a new label.
@@ -635,8 +613,8 @@ fn expect_other_page_is_kept(opened: [u8], number: Int, other: [u8], upset: Upse
         expect not run_command("read {after.keys().map(name => "ch/{name}").join(" ")}").stdout
           .contains("revision 9")
       }
-    })
-  }
+    }),
+  )
 
   // Only another program's change can be lost, and only just as the write replaces the file.
   expect chances_to_lose == if upset is :swapped | :moved_over | :copied_over { 1 } else { 0 }
@@ -661,10 +639,9 @@ test "two writes of a final take turns, unless the first makes it look like anot
     with scenarios {
   (at_first, wanted, code) = each((1, 1, 0), (1, 9, 0), (9, 1, 0), (9, 9, 2))
   with_folder([("p001.pbm", shaded_page(1, at_first, 1))], () => {
-    (written, other) = sim.pause_at_file_operation(
+    (written, other) = run_paused(
       2,
-      1m,
-      () => run_command("write ch/p001.pbm --page {wanted} --revision 3"),
+      "write ch/p001.pbm --page {wanted} --revision 3",
       _ => run_command("write ch/p001.pbm --page 1 --revision 2"),
     )
 
@@ -677,27 +654,18 @@ test "two writes of a final take turns, unless the first makes it look like anot
 // Has another program save a file before each of a run's file operations in turn, and passes on the
 // run's result and the files as they were just after the save.
 fn save_during_restore(name: Str, bytes: [u8], options: Str = "", check: fn(CommandResult, Files)) {
-  var operation = 0, has_ended = false
-  while not has_ended {
-    operation += 1
-    with_tangle(() => {
-      (restored, saved) = sim.pause_at_file_operation(
-        operation,
-        1m,
-        () => run_command("restore ch {options}"),
-        _ => {
-          as_another_program(() => {
-            if naming.is_on_shelf(name) { io.make_folders("ch/spares") }
-            io.Folder.open_to_edit("ch").save(name, bytes)
-          })
+  at_each_pause((edit pause) => with_tangle(() => {
+    (restored, saved) = pause.run("restore ch {options}", _ => {
+      as_another_program(() => {
+        if naming.is_on_shelf(name) { io.make_folders("ch/spares") }
+        io.Folder.open_to_edit("ch").save(name, bytes)
+      })
 
-          files()
-        },
-      )
-
-      if saved is some(after_save) { check(restored, after_save) } else { has_ended = true }
+      files()
     })
-  }
+
+    if saved is some(after_save) { check(restored, after_save) }
+  }))
 }
 
 test "another program's save is never replaced, under any name that the run uses" with scenarios {
@@ -744,24 +712,13 @@ fn with_tangle_to_shelve(has_earlier_spare: Bool, scene: fn(Files)) {
 test "a --shelve that follows a kill at any point finishes the job, and that lasts" with scenarios {
   set_time_limit(120s)
   has_earlier_spare = each(false, true)
-  var operation = 0, has_ended = false
-  while not has_ended {
-    operation += 1
-    for seed in 0..4 {
-      with_tangle_to_shelve(has_earlier_spare, shelved => {
-        (_, killed) = sim.pause_at_file_operation(
-          operation,
-          1m,
-          () => run_command("restore ch --shelve"),
-          sim.kill,
-        )
-        has_ended = killed is none
-        expect run_command("restore ch --shelve").exit_code == 0
-        cut_power(seed)
-        expect files() == shelved
-      })
-    }
-  }
+  seed = each(0..4)
+  at_each_pause((edit pause) => with_tangle_to_shelve(has_earlier_spare, shelved => {
+    _ = pause.run("restore ch --shelve", sim.kill)
+    expect run_command("restore ch --shelve").exit_code == 0
+    cut_power(seed)
+    expect files() == shelved
+  }))
 }
 
 test "a power cut loses no page, even if a killed run shelved it and never synced that"
@@ -872,22 +829,12 @@ test "none of a page's differing copies is shelved, and no shelf is made" with s
 
 test "a kill at any point never leaves a differing copy to become the final" with scenarios {
   set_time_limit(120s)
-  var operation = 0, has_ended = false
-  while not has_ended {
-    operation += 1
-    with_folder(dispute, () => {
-      (_, killed) = sim.pause_at_file_operation(
-        operation,
-        1m,
-        () => run_command("restore ch --shelve"),
-        sim.kill,
-      )
-      has_ended = killed is none
-      expect run_command("restore ch --shelve").exit_code == 1
-      cut_power(0)
-      expect_files(named_dispute)
-    })
-  }
+  at_each_pause((edit pause) => with_folder(dispute, () => {
+    _ = pause.run("restore ch --shelve", sim.kill)
+    expect run_command("restore ch --shelve").exit_code == 1
+    cut_power(0)
+    expect_files(named_dispute)
+  }))
 }
 
 test "a name that an earlier release gave a differing copy is like any other" with scenarios {
@@ -1013,22 +960,13 @@ test "after a killed --shelve, a run with or without it still says that the copi
     with scenarios {
   set_time_limit(120s)
   options = each("--shelve", "")
-  var operation = 0, has_ended = false
-  while not has_ended {
-    operation += 1
-    with_folder([("d.pbm", p1_r9), ("p001.pbm", p1_r10)] + dispute, () => {
-      (_, killed) = sim.pause_at_file_operation(
-        operation,
-        1m,
-        () => run_command("restore ch --shelve"),
-        sim.kill,
-      )
-      has_ended = killed is none
-      next = run_command("restore ch {options}")
-      expect next.exit_code == 1
-      expect next.stdout.ends_with("page 13: revision 2, but its copies differ\n")
-    })
-  }
+  start: List<(Str, [u8])> = [("d.pbm", p1_r9), ("p001.pbm", p1_r10)] + dispute
+  at_each_pause((edit pause) => with_folder(start, () => {
+    _ = pause.run("restore ch --shelve", sim.kill)
+    next = run_command("restore ch {options}")
+    expect next.exit_code == 1
+    expect next.stdout.ends_with("page 13: revision 2, but its copies differ\n")
+  }))
 }
 
 // What a run tells the user, apart from its renames, and the finals that it leaves.
@@ -1066,12 +1004,7 @@ test "in any batches, --shelve changes no final, page line or exit code, even if
       }
 
       if rng.below(3) == 0 {
-        _ = sim.pause_at_file_operation(
-          1 + rng.below(200),
-          1m,
-          () => run_command("restore ch --shelve"),
-          sim.kill,
-        )
+        _ = run_paused(1 + rng.below(200), "restore ch --shelve", sim.kill)
       }
 
       options = if rng.below(4) == 0 { "" } else { "--shelve" }
@@ -1083,24 +1016,14 @@ test "in any batches, --shelve changes no final, page line or exit code, even if
 
 test "a revision that's saved over a spare during --shelve is the next run's final" with scenarios {
   set_time_limit(120s)
-  var operation = 0, has_ended = false
-  while not has_ended {
-    operation += 1
-    with_folder([("a.pbm", p1_r1), ("p001.pbm", p1_r9)], () => {
-      (_, saved) = sim.pause_at_file_operation(
-        operation,
-        1m,
-        () => run_command("restore ch --shelve"),
-        _ => as_another_program(() => io.save("ch/a.pbm", p1_r10)),
-      )
-
-      has_ended = saved is none
-      if has_ended { return }
-      next = run_command("restore ch --shelve")
-      expect next.exit_code == 0 and next.stdout.ends_with("page 1: revision 10\n")
-      expect files()["p001.pbm"] == p1_r10
-    })
-  }
+  at_each_pause((edit pause) => with_folder([("a.pbm", p1_r1), ("p001.pbm", p1_r9)], () => {
+    (_, saved) =
+      pause.run("restore ch --shelve", _ => as_another_program(() => io.save("ch/a.pbm", p1_r10)))
+    if saved is none { return }
+    next = run_command("restore ch --shelve")
+    expect next.exit_code == 0 and next.stdout.ends_with("page 1: revision 10\n")
+    expect files()["p001.pbm"] == p1_r10
+  }))
 }
 
 // A save that's `unseen` writes into the file, and keeps its size and its time.
@@ -1137,47 +1060,26 @@ test "whatever is saved over a spare during --shelve, and however, the next run 
   )
 
   save = each(Save.all)
-  var operation = 0, has_ended = false
-  while not has_ended {
-    operation += 1
-    with_folder([("a.pbm", spare), ("p002.pbm", p2_r3)], () => {
-      (_, made) = sim.pause_at_file_operation(
-        operation,
-        1m,
-        () => run_command("restore ch --shelve"),
-        _ => save.make("ch/a.pbm", saved),
-      )
-
-      has_ended = made is none
-      if not has_ended {
-        expect_next_run_like_twin([("a.pbm", saved), ("p002.pbm", p2_r3)])
-      }
-    })
-  }
+  at_each_pause((edit pause) => with_folder([("a.pbm", spare), ("p002.pbm", p2_r3)], () => {
+    (_, made) = pause.run("restore ch --shelve", _ => save.make("ch/a.pbm", saved))
+    if made is not none {
+      expect_next_run_like_twin([("a.pbm", saved), ("p002.pbm", p2_r3)])
+    }
+  }))
 }
 
 test "that holds even if the run is cut off at any change after the save" with scenarios {
   set_time_limit(120s)
   changes = each(0..10)
-  var operation = 0, has_ended = false
-  while not has_ended {
-    operation += 1
-    with_folder([("a.pbm", p2_r1), ("p002.pbm", p2_r3)], () => {
-      (_, made) = sim.pause_at_file_operation(
-        operation,
-        1m,
-        () => run_command("restore ch --shelve"),
-        _ => {
-          Save.renamed.make("ch/a.pbm", p2_r5)
-          scenarios.main_host().edit_disk(disk => { disk.power_loss_after = changes })
-        },
-      )
-
-      has_ended = made is none
-      cut_power(changes)
-      if not has_ended {
-        expect_next_run_like_twin([("a.pbm", p2_r5), ("p002.pbm", p2_r3)])
-      }
+  at_each_pause((edit pause) => with_folder([("a.pbm", p2_r1), ("p002.pbm", p2_r3)], () => {
+    (_, made) = pause.run("restore ch --shelve", _ => {
+      Save.renamed.make("ch/a.pbm", p2_r5)
+      scenarios.main_host().edit_disk(disk => { disk.power_loss_after = changes })
     })
-  }
+
+    cut_power(changes)
+    if made is not none {
+      expect_next_run_like_twin([("a.pbm", p2_r5), ("p002.pbm", p2_r3)])
+    }
+  }))
 }

@@ -1,11 +1,10 @@
 // These tests run the real main on a simulated machine.
 import file_details
-import sim
 import server/scenarios { CommandResult, run_command, write_file }
 import ./drawing { Drawing, grain, is_tone, sketch }
 import ./machine {
-  as_another_program, contents, cut_power, failure, make_link, set_mode, small_page,
-  with_small_page, with_tool,
+  as_another_program, at_each_pause, contents, cut_power, failure, make_link, run_paused, set_mode,
+  small_page, with_small_page, with_tool,
 }
 import ./parity
 import ./plain
@@ -273,14 +272,12 @@ test "a write that has opened its page takes its turn after any other writes of 
     make_link("a", "link")
     expect run_command("write a --page 5 --revision 0").exit_code == 0
     others = each(1, 3, 30)
-    (written, _) = sim.pause_at_file_operation(
-      each(2..=4),  // from just after its open to just before its lock
-      1m,
-      () => run_command("write {name} --page 9 --revision 9"),
-      _ => for i in 1..=others {
+    operation = each(2..=4)  // from just after its open to just before its lock
+    (written, _) = run_paused(operation, "write {name} --page 9 --revision 9", _ => {
+      for i in 1..=others {
         expect run_command("write a --page {i} --revision 1").exit_code == 0
-      },
-    )
+      }
+    })
 
     expect written.exit_code == 0
     expect run_command("read a") == CommandResult { stdout: "a: page 9, revision 9\n" }
@@ -291,15 +288,10 @@ test "a write follows another's file on a disk that hides the old one, as NFS do
   with_small_page(() => {
     write_file("b", contents("a"))
     expect run_command("write b --page 1 --revision 1").exit_code == 0
-    (written, _) = sim.pause_at_file_operation(
-      2,
-      1m,
-      () => run_command("write a --page 1 --revision 2"),
-      _ => as_another_program(() => {
-        io.rename("a", ".nfs0001")
-        io.rename("b", "a")
-      }),
-    )
+    (written, _) = run_paused(2, "write a --page 1 --revision 2", _ => as_another_program(() => {
+      io.rename("a", ".nfs0001")
+      io.rename("b", "a")
+    }))
 
     expect written.exit_code == 0
     expect run_command("read a") == CommandResult { stdout: "a: page 1, revision 2\n" }
@@ -318,21 +310,11 @@ test "a page that's saved while a write waits for a slow disk is kept" with scen
 }
 
 test "another program's save is kept, unless it comes just as the file is replaced" with scenarios {
-  var chances_to_lose = 0, operation = 0, has_ended = false
-  while not has_ended {
-    operation += 1
-    with_small_page(() => {
-      (_, saved) = sim.pause_at_file_operation(
-        operation,
-        1m,
-        () => run_command("write a --page 1 --revision 2"),
-        _ => write_file("a", "their page"),
-      )
-
-      has_ended = saved is none
-      if not has_ended and contents("a") != "their page".bytes { chances_to_lose += 1 }
-    })
-  }
+  var chances_to_lose = 0
+  at_each_pause((edit pause) => with_small_page(() => {
+    (_, saved) = pause.run("write a --page 1 --revision 2", _ => write_file("a", "their page"))
+    if saved is not none and contents("a") != "their page".bytes { chances_to_lose += 1 }
+  }))
 
   // No look at the file can cover the rename itself.
   expect chances_to_lose == 1
@@ -363,30 +345,21 @@ test "another program's save is kept, even if only its size, time or identity sh
   rows = small_page().rows()
   ours = concat(["P4 64 64 ", rows, "ours"])
   theirs = concat(["P4 64 64 ", rows, if sign is :size { "a longer end" } else { "hers" }])
-  var outcomes = List<SaveOutcome>(), operation = 0, has_ended = false
-  while not has_ended {
-    operation += 1
-    with_tool([("a", ours)], () => {
-      (written, saved) = sim.pause_at_file_operation(
-        operation,
-        1m,
-        () => run_command("write a --page 1 --revision 2"),
-        _ => save_with_one_sign("a", theirs, sign),
-      )
-
-      has_ended = saved is none
-      if has_ended { return }
-      if written.exit_code != 0 {
-        expect written == failure(2, "a: it has changed since it was read")
-        expect contents("a") == theirs
-        outcomes.push(:stopped_the_write)
-      } else if contents("a") == theirs {
-        outcomes.push(:came_after)
-      } else {
-        outcomes.push(if contents("a").ends_with("ours") { :lost } else { :was_labeled })
-      }
-    })
-  }
+  var outcomes = List<SaveOutcome>()
+  at_each_pause((edit pause) => with_tool([("a", ours)], () => {
+    (written, saved) =
+      pause.run("write a --page 1 --revision 2", _ => save_with_one_sign("a", theirs, sign))
+    if saved is none { return }
+    if written.exit_code != 0 {
+      expect written == failure(2, "a: it has changed since it was read")
+      expect contents("a") == theirs
+      outcomes.push(:stopped_the_write)
+    } else if contents("a") == theirs {
+      outcomes.push(:came_after)
+    } else {
+      outcomes.push(if contents("a").ends_with("ours") { :lost } else { :was_labeled })
+    }
+  }))
 
   // As ever, only a save that comes just as the file is replaced is lost.
   expect outcomes.count(outcome => outcome is :lost) == 1
@@ -400,29 +373,19 @@ test "a write that changes nothing never reports on a page that's been saved ove
   ours = Drawing(64, 600, (x, y) => has_shading and y >= 500 and is_tone(x, y)).file()
   theirs = Drawing(64, 600, (x, y) => y < 96 and is_tone(x, y)).file()
   command = "write a --page 1 --revision 2"
-  var operation = 0, has_ended = false
-  while not has_ended {
-    operation += 1
-    with_tool(() => {
-      write_file("a", ours)
-      expect run_command(command).exit_code == if has_shading { 0 } else { 1 }
-      (written, saved) = sim.pause_at_file_operation(
-        operation,
-        1m,
-        () => run_command(command),
-        _ => write_file("a", theirs),
-      )
+  at_each_pause((edit pause) => with_tool(() => {
+    write_file("a", ours)
+    expect run_command(command).exit_code == if has_shading { 0 } else { 1 }
+    (written, saved) = pause.run(command, _ => write_file("a", theirs))
 
-      // It fails and keeps their page, unless that came early enough to be the one that's labeled.
-      has_ended = saved is none
-      if written.exit_code == 2 {
-        expect contents("a") == theirs
-      } else if not has_ended {
-        expect written.exit_code == 0
-        expect run_command("read a") == CommandResult { stdout: "a: page 1, revision 2\n" }
-      }
-    })
-  }
+    // It fails and keeps their page, unless that came early enough to be the one that's labeled.
+    if written.exit_code == 2 {
+      expect contents("a") == theirs
+    } else if saved is not none {
+      expect written.exit_code == 0
+      expect run_command("read a") == CommandResult { stdout: "a: page 1, revision 2\n" }
+    }
+  }))
 }
 
 test "the picture of prices shows each price, and leaves protected pixels as they are"
