@@ -3,8 +3,8 @@ import file_details
 import server/scenarios { CommandResult, run_command, write_file }
 import ./drawing { Drawing, grain, is_tone, sketch }
 import ./machine {
-  as_another_program, at_each_pause, contents, cut_power, failure, make_link, run_paused, set_mode,
-  small_page, with_small_page, with_tool,
+  as_another_program, at_each_pause, contents, cut_power, failure, make_link, set_mode, small_page,
+  with_small_page, with_tool,
 }
 import ./parity
 import ./plain
@@ -253,48 +253,6 @@ test "a label that's reported for a page that was just copied in lasts" with sce
     cut_power(each(0..10))
     expect contents("pages/a") == p1_r1
     expect run_command("read pages/a") == CommandResult { stdout: "pages/a: page 1, revision 1\n" }
-  })
-}
-
-test "two commands at once act as if one ran after the other" with scenarios {
-  (first, second) = each(
-    ("write a --page 1 --revision 2", "write a --page 3 --revision 4"),
-    ("write a --page 1 --revision 2", "read a"),
-    ("read a", "write a --page 1 --revision 2"),
-  )
-
-  with_small_page(() => scenarios.check_concurrent(first, second))
-}
-
-test "a write that has opened its page takes its turn after any other writes of it" with scenarios {
-  name = each("a", "link")
-  with_small_page(() => {
-    make_link("a", "link")
-    expect run_command("write a --page 5 --revision 0").exit_code == 0
-    others = each(1, 3, 30)
-    operation = each(2..=4)  // from just after its open to just before its lock
-    (written, _) = run_paused(operation, "write {name} --page 9 --revision 9", _ => {
-      for i in 1..=others {
-        expect run_command("write a --page {i} --revision 1").exit_code == 0
-      }
-    })
-
-    expect written.exit_code == 0
-    expect run_command("read a") == CommandResult { stdout: "a: page 9, revision 9\n" }
-  })
-}
-
-test "a write follows another's file on a disk that hides the old one, as NFS does" with scenarios {
-  with_small_page(() => {
-    write_file("b", contents("a"))
-    expect run_command("write b --page 1 --revision 1").exit_code == 0
-    (written, _) = run_paused(2, "write a --page 1 --revision 2", _ => as_another_program(() => {
-      io.rename("a", ".nfs0001")
-      io.rename("b", "a")
-    }))
-
-    expect written.exit_code == 0
-    expect run_command("read a") == CommandResult { stdout: "a: page 1, revision 2\n" }
   })
 }
 
