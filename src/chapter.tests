@@ -243,7 +243,7 @@ const untangled: Files =
 
 // Failures, kills and power cuts
 
-test "whatever fails, no page is lost, what's reported lasts, and another run finishes the job"
+test "whatever fails in restore, no page is lost, what's reported lasts, and a rerun finishes"
     with scenarios {
   set_time_limit(120s)
   with_tangle(() => {
@@ -270,7 +270,7 @@ test "whatever fails, no page is lost, what's reported lasts, and another run fi
   })
 }
 
-test "a run that follows a kill at any point finishes the job, and that lasts" with scenarios {
+test "a restore that follows a kill at any point finishes the job, and that lasts" with scenarios {
   set_time_limit(120s)
   seed = each(0..4)
   at_each_pause((edit pause) => with_tangle(() => {

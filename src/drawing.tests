@@ -1,6 +1,8 @@
 // Pages for the tests, kept a pixel at a time.
 import random
 import ./bitmap { Bitmap }
+import ./label { Label }
+import ./parity
 import ./prices { Strip }
 
 pub data Drawing { width: Size, height: Size, ink: List<Bool> }
@@ -62,6 +64,25 @@ pub fn sketch(width: Size, height: Size, seed: Int) -> Drawing {
     (x, y, slope) = (rng.below(width), rng.below(height), rng.below(3))
     for step in 0..min(10 + rng.below(30), height - y) {
       if x + slope * step / 2 < width { page.ink[(y + step) * width + x + slope * step / 2] = true }
+    }
+  }
+
+  page
+}
+
+// Inks pixels of a blank page until its sums spell the label, by fixing the lowest wrong sum each
+// time. The page is taller than a strip.
+pub fn labeled_by_hand(label: Label) -> Drawing {
+  var page = Drawing(21, 700, (_, _) => false), wrong = label.sums()
+  while wrong != 0 {
+    for y in reverse 0..page.height {
+      for x in 0..page.width {
+        checks = parity.columns[parity.group_at(x, y)].checks()
+        if checks.trailing_zeros() == wrong.trailing_zeros() {
+          page.flip(x, y)
+          wrong ^= checks
+        }
+      }
     }
   }
 
