@@ -338,9 +338,12 @@ test "another program's save is never replaced, under any name that the run uses
 
 test "a page that's saved after it was read stops the run, unless its rename is under way"
     with scenarios {
+  same_size = with_header(p3_r1, "P4 # fixed\n32 24\n")
+  expect same_size.size == tangle["z.pbm"].size
+  saved = each(p3_r1, same_size)
   var outcomes = List<Text>()
-  save_during_restore("z.pbm", p3_r1, (restored, _) => {
-    name = files().filter((_, bytes) => bytes == p3_r1).keys()[0]
+  save_during_restore("z.pbm", saved, (restored, _) => {
+    name = files().filter((_, bytes) => bytes == saved).keys()[0]
     if restored.exit_code != 0 {
       expect restored.stderr == "tonelabel: ch/z.pbm: it has changed since it was read\n"
     }
