@@ -213,7 +213,13 @@ test "a name in capitals takes up the small one, just on a disk that ignores cap
 
 test "a folder with no labeled file says so" with scenarios {
   stderr = "tonelabel: ch: no labeled pages\n"
-  with_folder([("a.pgm", p1_r1), (".pbm", p1_r1)], () => {
+  passed_over: List<(Str, [u8])> = [
+    ("a.pgm", p1_r1),
+    (".pbm", p1_r1),
+    (".hidden.pbm", p1_r1),
+    ("notes.txt", "to do\n"),
+  ]
+  with_folder(passed_over, () => {
     expect restore() == CommandResult { exit_code: 1, stderr }
     expect restore("ch --pages 3")
       == CommandResult { exit_code: 1, stdout: "pages 1 to 3: missing\n", stderr }

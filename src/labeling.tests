@@ -8,7 +8,7 @@ import ./machine {
   with_small_page, with_tool,
 }
 import ./plain
-import ./samples { p1_r1 }
+import ./samples { p1_r1, p7_r1 }
 
 // Which pixels are flipped
 
@@ -127,6 +127,62 @@ test "shading is found in any strip of a tall page" with scenarios {
   })
 }
 
+// A page of sand tone from the owner's cases. Each number is a row.
+const sand_rows: List<u64> = [
+  0x2401000408000300, 0x0018040800060862, 0x0008101002000044, 0x1015000300240301,
+  0x0000204000001004, 0x0600040000010020, 0x4000062000020028, 0x0000101000004044,
+  0x2240080040020441, 0x0102110002080100, 0x0041001100042000, 0x00404810010a0018,
+  0x4048140000000000, 0x0b20027004011000, 0x4000400040000000, 0x1100604840140040,
+  0x0400100000540040, 0x0040000402000005, 0x0810000204420800, 0x0422400000000000,
+  0x0002004000000010, 0x0040242000180410, 0x0000002200000808, 0x0000100008000000,
+  0x010200000000400e, 0x4400010140002001, 0x0800000020000002, 0x0018010000004010,
+  0x0000020011000010, 0x0002000002000420, 0x1000080020003000, 0x1000031928000010,
+  0x00080038000a0000, 0x0001080100412011, 0x10410044200a0040, 0x0014042000001800,
+  0x1300121002000440, 0x0200080010480000, 0x104c400020480010, 0x2050004150100800,
+  0x0010000200010010, 0x4000004400222000, 0x0002000411200401, 0x0200430100180000,
+  0x4001100410030108, 0x1009003100010009, 0x0600000810100440, 0x0100061000100402,
+  0x0061024040040202, 0x0461110300002000, 0x021c110000000028, 0x0040142c00000023,
+  0x2828481000000055, 0x2201101000052008, 0x2002404008000202, 0x0108620010003204,
+  0x0044001400001100, 0x1008001000312002, 0x4200084000000440, 0x000403150240000a,
+  0x0010004000200008, 0x0000000440000010, 0x0a42180802003000, 0x4004100000000101,
+]
+
+fn sand() -> Drawing {
+  Drawing(64, 64, (x, y) => (sand_rows[y] >> (63 - x)) & 1 == 1)
+}
+
+// Expects a write to flip just these pixels, which are numbered along the rows, and returns the
+// page that it leaves.
+fn expect_flips(page: Drawing, label: Label, news: Str, numbers: [Int]) -> Drawing {
+  pixels = numbers.map(number => (number % page.width, number / page.width))
+  write_file("sand.pbm", page.file())
+  expect run_command("write sand.pbm --page {label.page} --revision {label.revision}")
+    == CommandResult { stdout: "sand.pbm: {label} ({news})\n" }
+  expect flipped_pixels(page, contents("sand.pbm")) == pixels
+  var flipped = copy page
+  for (x, y) in pixels { flipped.flip(x, y) }
+  flipped
+}
+
+test "a page gets the very flips that earlier releases gave it" with scenarios {
+  (first, second) = (Label { page: 12, revision: 3 }, Label { page: 65_535, revision: 0 })
+  with_tool(() => {
+    var page = expect_flips(sand(), first, "21 flips, cost 346", [
+      1182, 1305, 1369, 1387, 1751, 1814, 1831, 1894, 2011, 2219, 2222, 2261, 2388, 2409, 2412,
+      2607, 2663, 2670, 2717, 2927, 3029,
+    ])
+
+    _ = expect_flips(page, first, "0 flips, cost 0", [])
+    _ = expect_flips(page, second, "14 flips, cost 301", [
+      1368, 1369, 2012, 2013, 2074, 2094, 2412, 2467, 2476, 2775, 2863, 2987, 3035, 3051,
+    ])
+
+    expect run_command("read sand.pbm").stdout == "sand.pbm: page 65535, revision 0\n"
+    page.flip(20, 37)
+    _ = expect_flips(page, first, "1 flip, cost 8", [37 * 64 + 20])
+  })
+}
+
 // What's kept, and what's refused
 
 test "a new label replaces the old one, and the same one changes nothing" with scenarios {
@@ -184,6 +240,14 @@ test "a page with too little freedom is refused and left as it was" with scenari
         == failure(1, "a: too little shading to hold this label")
       expect contents("a") == page.file()
     }
+  })
+}
+
+test "a page that can't take a new label keeps its old one" with scenarios {
+  with_tool([("lines.pbm", p7_r1)], () => {
+    expect run_command("write lines.pbm --page 7 --revision 2")
+      == failure(1, "lines.pbm: too little shading to hold this label")
+    expect run_command("read lines.pbm").stdout == "lines.pbm: page 7, revision 1\n"
   })
 }
 

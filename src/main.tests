@@ -3,7 +3,7 @@
 import server/scenarios { CommandResult, run_command, write_file }
 import ./drawing { Drawing, labeled_by_hand }
 import ./machine { failure, with_tool }
-import ./samples { p12_r3, with_header }
+import ./samples { p7_r1, p12_r3, with_header }
 
 test "reading needs only the sums" with scenarios {
   page = labeled_by_hand(Label { page: 12, revision: 3 })
@@ -51,6 +51,15 @@ test "a bad file is reported, and the rest are still read" with scenarios {
     expect run_command("read x a") == CommandResult {
       ..failure(2, "x: no such file or folder"),
       stdout: "a: page 0, revision 65535\n",
+    }
+  })
+}
+
+test "a plain PBM is reported, and the pages around it are still read" with scenarios {
+  with_tool([("a", p12_r3), ("plain.pbm", "P1\n2 1\n0 1\n"), ("b", p7_r1)], () => {
+    expect run_command("read a plain.pbm b") == CommandResult {
+      ..failure(2, "plain.pbm: it's a plain PBM (P1) file, so save it as a raw one (P4)"),
+      stdout: "a: page 12, revision 3\nb: page 7, revision 1\n",
     }
   })
 }

@@ -9,6 +9,7 @@ fn sample(first_rows: Str) -> List<u8> { concat([usual_header, first_rows.pad_en
 pub const p0_r0 = sample("@JII@OKJIJENEFCAL@@@@@@@@H")
 pub const p1_r0 = sample("GONHNIKB@HOLMBF@D@@@@H")
 pub const p1_r1 = sample("BGLMH@AJFLHB@JB@HD@@@H")
+pub const p1_r2 = sample("F@ODDLAHLHJBMFE@@D@@@H")
 pub const p1_r9 = sample("FFOHBKCDDLOJEFBAH@@@@H")
 pub const p1_r10 = sample("BALANGCFNHMJHJEA@@@@@H")
 pub const p2_r0 = sample("DLNDGMI@@GJDAJC@D")

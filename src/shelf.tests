@@ -12,9 +12,9 @@ import ./machine {
   as_another_program, at_each_pause, cut_power, failure, make_link, run_paused, set_mode,
 }
 import ./samples {
-  p1_r0, p1_r1, p1_r9, p1_r10, p2_r0, p2_r1, p2_r1_again, p2_r2, p2_r3, p2_r3_redrawn, p2_r4, p2_r5,
-  p3_r1, p3_r2, p5_r1, p5_r2, p5_r4, p6_r1, p6_r2, p13_r2, p13_r2_redrawn, unlabeled, with_header,
-  with_speck,
+  p1_r0, p1_r1, p1_r2, p1_r9, p1_r10, p2_r0, p2_r1, p2_r1_again, p2_r2, p2_r3, p2_r3_redrawn, p2_r4,
+  p2_r5, p3_r1, p3_r2, p5_r1, p5_r2, p5_r4, p6_r1, p6_r2, p13_r2, p13_r2_redrawn, unlabeled,
+  with_header, with_speck,
 }
 
 // What a run tells the user, apart from its renames, and the finals that it leaves.
@@ -448,6 +448,22 @@ test "a power cut loses no page, even if a killed run shelved it and never synce
     cut_power(each(0..8))
     expect files().values().sorted() == tangle.values().sorted()
   })
+}
+
+test "--shelve renames the files that a stopped run left under waiting names" with scenarios {
+  with_folder(
+    [("p001.pbm", p1_r2), ("a.pbm.moving-1.pbm", p1_r1), ("p001.pbm.moving-1.pbm", p2_r1)],
+    () => {
+      expect restore("ch --shelve") == CommandResult {
+        stdout: lines([
+          "a.pbm.moving-1.pbm -> spares/p001-r1-1.pbm",
+          "p001.pbm.moving-1.pbm -> p002.pbm",
+          "page 1: revision 2",
+          "page 2: revision 1",
+        ]),
+      }
+    },
+  )
 }
 
 test "a killed --shelve never leaves a differing copy to become the final" with scenarios {
