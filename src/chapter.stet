@@ -2,7 +2,7 @@
 import io
 import system
 import ./label { Label }
-import ./naming { Labeled, Move, Page, Rename, shelf_name }
+import ./naming { Labeled, Location, Move, Page, Place, Rename, in_folder, shelf_name }
 import ./page_file { PageFile }
 
 pub type Chapter {
@@ -10,7 +10,8 @@ pub type Chapter {
   lock: io.Lock,
   pub readonly names: List<Text>,  // all that look like a page's, in order
   holders: Map<Text, Text>,        // for each name that's taken, which of those has it
-  shelf: Set<Text>?,               // the names that are taken there, or none if it isn't in use
+  spares_go_to: Place,
+  shelved: List<Location>,  // what's taken on the shelf, if that's where they go
   pub readonly labeled: List<Labeled> = [],
   as_read: Map<Text, Reading> = Map(),  // for each labeled file
 }
@@ -19,7 +20,7 @@ type Reading { stat: io.Stat, label: Label }
 
 // Waits until no other run is renaming the folder's files, and keeps them waiting until it's
 // dropped.
-pub fn open(folder: Path, is_dry_run: Bool, is_shelving: Bool) -> Chapter {
+pub fn open(folder: Path, is_dry_run: Bool, spares_go_to: Place) -> Chapter {
   claim never uses files except [files.read, io.Folder.open_to_edit, io.Folder.lock]
 
   lock = if is_dry_run {
@@ -30,8 +31,8 @@ pub fn open(folder: Path, is_dry_run: Bool, is_shelving: Bool) -> Chapter {
 
   names = list_page_names(folder)
   holders = find_holders(folder, names)
-  shelf = if is_shelving { list_shelf(folder) } else { none }
-  Chapter { folder, lock, names, holders, shelf }
+  shelved = if spares_go_to is :shelf { list_shelf(folder) } else { [] }
+  Chapter { folder, lock, names, holders, spares_go_to, shelved }
 }
 
 fn list_page_names(folder: Path) -> List<Text> {
@@ -46,11 +47,11 @@ fn shelf_of(folder: Path) -> Path {
 }
 
 // Returns the names that are taken on the folder's shelf, which needn't have been made yet.
-fn list_shelf(folder: Path) -> Set<Text> {
+fn list_shelf(folder: Path) -> List<Location> {
   shelf = shelf_of(folder)
-  stat = io.stat_no_follow(shelf) else return Set()
+  stat = io.stat_no_follow(shelf) else return []
   if stat.kind is not :folder { fail io.error(shelf, :not_folder) }
-  Set.of(find_holders(shelf, list_page_names(shelf)).keys())
+  find_holders(shelf, list_page_names(shelf)).map((name, _) => Location { place: :shelf, name })
 }
 
 // On a disk that ignores capitals, P012.PBM also has the name p012.pbm, which isn't listed.
@@ -93,12 +94,13 @@ fn Chapter.reopen(self, file: Str, name: Str) -> PageFile {
 }
 
 pub fn Chapter.plan(self) -> (List<Page>, List<Rename>) {
-  others = Set.of(@holders.filter((_, holder) => not @as_read.has(holder)).keys())
-  pages = naming.judge_pages(@labeled, others, (first, second) => {
+  not_labeled = @holders.filter((_, holder) => not @as_read.has(holder))
+  blocked = Set.of(not_labeled.map((name, _) => in_folder(name)) + @shelved)
+  pages = naming.judge_pages(@labeled, blocked, (first, second) => {
     @reopen(first, first).has_same_picture(@reopen(second, second))
   })
 
-  (pages, naming.renames(@labeled, pages, others, @shelf))
+  (pages, naming.renames(@labeled, pages, blocked, @spares_go_to))
 }
 
 // Fails unless the file still has its label, and matches any final that has the same. A save can
@@ -125,7 +127,7 @@ pub fn Chapter.rename(self, pages: [Page], renames: [Rename], edit made: List<Re
 
   // A run that was killed may have left a rename that isn't on the disk, and this one builds on it.
   // A move's new folder has to be synced before its old one.
-  if @shelf is not none { io.sync(shelf_of(@folder)) }
+  if @spares_go_to is :shelf { io.sync(shelf_of(@folder)) }
   io.sync(@folder)
   var finals = Map<Label, Text>(), is_shelf_ready = false
   for page in pages {
@@ -134,13 +136,13 @@ pub fn Chapter.rename(self, pages: [Page], renames: [Rename], edit made: List<Re
 
   for move in naming.moves(renames, @holders) {
     page = @reopen(move.file, move.from)
-    if naming.is_on_shelf(move.to) {
+    if move.to.place is :shelf {
       @check_is_spare(page, move, finals)
       if not is_shelf_ready { io.make_folders(shelf_of(@folder)) }
       is_shelf_ready = true
     }
 
-    page.rename(@path(move.to))
+    page.rename(@path(move.to.path()))
     if move.is_last { made.push(Rename { from: move.file, to: move.to }) }
   }
 }

@@ -7,7 +7,7 @@ import ./chapter { Chapter }
 import ./contents { Contents }
 import ./label { Label }
 import ./labeling
-import ./naming { Page, Rename }
+import ./naming { Page, Place, Rename }
 import ./page_file { NotAPage }
 import ./price_map
 import ./rules
@@ -115,7 +115,8 @@ fn restore(path: Path, options: Restore) -> u8 {
   claim never uses files except [files.read, chapter.open, Chapter.rename]
   claim if options.dry_run { Chapter.rename never called }
 
-  var folder = chapter.open(path, options.dry_run, options.shelve)
+  spares_go_to: Place = if options.shelve { :shelf } else { :folder }
+  var folder = chapter.open(path, options.dry_run, spares_go_to)
   worst = read_labels(edit folder, path)
   (pages, renames) = folder.plan()
   if options.dry_run { print_renames(renames) } else { rename_and_print(folder, pages, renames) }
@@ -152,7 +153,7 @@ fn rename_and_print(folder: Chapter, pages: [Page], renames: [Rename]) {
 
 fn print_renames(renames: [Rename]) {
   for rename in renames.sorted_by(rename => system.raw_name_bytes(rename.from)) {
-    Console.print("{printf.replace_control_chars(rename.from)} -> {rename.to}")
+    Console.print("{printf.replace_control_chars(rename.from)} -> {rename.to.path()}")
   }
 }
 

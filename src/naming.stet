@@ -9,10 +9,26 @@ pub type Outcome = final(name: Text) | copies_differ | in_the_way
 // A page's highest revision, and which file is its final or why none is.
 pub data Page { label: Label, outcome: Outcome }
 
-pub data Rename { from: Text, to: Text }
+// A file is either directly in the chapter's folder, or on its shelf. That's a folder inside it,
+// which `--shelve` puts the spares in, and whose files no run reads.
+pub type Place = folder | shelf
 
-// The folder that `--shelve` puts the spares in.
 pub const shelf_name = "spares"
+
+pub data Location { place: Place, name: Text }
+
+pub fn in_folder(name: Str) -> Location { Location { place: :folder, name } }
+
+// Returns its path from the chapter's folder.
+pub fn Location.path(self) -> Text {
+  match @place {
+    :folder => @name
+    :shelf => "{shelf_name}/{@name}"
+  }
+}
+
+// Every rename starts from a name in the folder.
+pub data Rename { from: Text, to: Location }
 
 // The longest name that disks take, in bytes.
 const max_name_size = 255
@@ -23,11 +39,9 @@ fn spare_prefix(label: Label) -> Text { "p{label.page.zero_pad(3)}-r{label.revis
 
 fn spare_name(label: Label, count: Int) -> Text { "{spare_prefix(label)}{count}.pbm" }
 
-fn spare_path(label: Label, count: Int, is_shelved: Bool) -> Text {
-  if is_shelved { "{shelf_name}/{spare_name(label, count)}" } else { spare_name(label, count) }
+fn spare_location(label: Label, count: Int, place: Place) -> Location {
+  Location { place, name: spare_name(label, count) }
 }
-
-pub fn is_on_shelf(path: Str) -> Bool { path.starts_with("{shelf_name}/") }
 
 // The count isn't parsed, since it may be of any size.
 fn Labeled.has_spare_name(self) -> Bool {
@@ -40,15 +54,16 @@ pub fn is_name_for(name: Str, label: Label) -> Bool {
   name == final_name(label.page) or Labeled { name, label }.has_spare_name()
 }
 
-// Returns the pages from the lowest to the highest. `others` has the names that belong to anything
-// but a labeled file, and `are_alike` says whether two files have the same picture.
+// Returns the pages from the lowest to the highest. `blocked` has the locations of all that won't
+// be renamed, which is anything on the shelf, and anything in the folder but a labeled file.
+// `are_alike` says whether two files have the same picture.
 pub fn judge_pages<E>(
   files: [Labeled],
-  others: Set<Text>,
+  blocked: Set<Location>,
   are_alike: fn(Str, Str) -> Bool fails E,
 ) -> List<Page> {
   claim if succeeds {
-    every page in result { is_judged_fairly(page, files, others) }
+    every page in result { is_judged_fairly(page, files, blocked) }
   }
 
   claim if succeeds {
@@ -61,9 +76,9 @@ pub fn judge_pages<E>(
   numbers = groups.keys().sorted()
   var pages = List<Page>()
   for number in numbers {
-    invariant every page in pages { is_judged_fairly(page, files, others) }
+    invariant every page in pages { is_judged_fairly(page, files, blocked) }
 
-    pages.push(judge_page(groups[number], others, are_alike))
+    pages.push(judge_page(groups[number], blocked, are_alike))
   }
 
   pages
@@ -71,10 +86,10 @@ pub fn judge_pages<E>(
 
 fn judge_page<E>(
   versions: [Labeled],
-  others: Set<Text>,
+  blocked: Set<Location>,
   are_alike: fn(Str, Str) -> Bool fails E,
 ) -> Page {
-  claim if succeeds { is_judged_fairly(result, versions, others) }
+  claim if succeeds { is_judged_fairly(result, versions, blocked) }
   claim if succeeds {
     any file in versions { file.label == result.label }
   }
@@ -89,7 +104,10 @@ fn judge_page<E>(
     }
   }
 
-  Page { label, outcome: if others.has(name) { :in_the_way } else { :final(chosen.name) } }
+  Page {
+    label,
+    outcome: if blocked.has(in_folder(name)) { :in_the_way } else { :final(chosen.name) },
+  }
 }
 
 fn is_copy_of<E>(original: Str, other: Str, are_alike: fn(Str, Str) -> Bool fails E) -> Bool {
@@ -98,12 +116,12 @@ fn is_copy_of<E>(original: Str, other: Str, are_alike: fn(Str, Str) -> Bool fail
 
 // Whether no file of the page is newer than its label, and any final is a file with that label,
 // which each of its rivals has been found to be a copy of, and whose name nothing else is keeping.
-spec fn is_judged_fairly(page: Page, files: [Labeled], others: Set<Text>) -> Bool {
+spec fn is_judged_fairly(page: Page, files: [Labeled], blocked: Set<Location>) -> Bool {
   (every file in files {
     if file.label.page == page.label.page { file.label.revision <= page.label.revision }
   })
     and if page.outcome is :final(name) {
-      not others.has(final_name(page.label.page))
+      not blocked.has(in_folder(final_name(page.label.page)))
         and (any file in files { file.name == name and file.label == page.label })
         and every rival in files {
           if rival.label == page.label {
@@ -115,21 +133,20 @@ spec fn is_judged_fairly(page: Page, files: [Labeled], others: Set<Text>) -> Boo
     }
 }
 
-// Returns the finals' renames, and then the spares'. `shelf` has the names that are taken on the
-// shelf, or is none if the spares stay in the folder.
+// Returns the finals' renames, and then the spares'.
 pub fn renames(
   files: [Labeled],
   pages: [Page],
-  others: Set<Text>,
-  shelf: Set<Text>?,
+  blocked: Set<Location>,
+  spares_go_to: Place,
 ) -> List<Rename> {
-  claim every rename in result { is_true_to_label(rename, files, pages, shelf is not none) }
+  claim every rename in result { is_true_to_label(rename, files, pages, spares_go_to) }
 
   // No spare is left beside its page's final.
-  claim if shelf is some(taken) {
+  claim if spares_go_to is :shelf {
     every file in files {
       if has_final(file.label.page, pages) and not is_a_final(file, pages) {
-        any rename in result { names_spare(rename, file, taken, true) }
+        any rename in result { names_spare(rename, file, blocked, :shelf) }
       }
     }
   }
@@ -137,18 +154,18 @@ pub fn renames(
   var planned = List<Rename>()
   for page in pages {
     :final(from) = page.outcome else continue
-    to = final_name(page.label.page)
-    if from != to { planned.push(Rename { from, to }) }
+    name = final_name(page.label.page)
+    if from != name { planned.push(Rename { from, to: in_folder(name) }) }
   }
 
   spares = find_spares(files, pages)
-  taken = shelf else return planned + name_in_place(spares, others)
+  if spares_go_to is :folder { return planned + name_in_folder(spares, blocked) }
 
   // No run reads the shelf, so a page with no final keeps its files where the next run will look.
   settled = Set.of(pages.filter(page => page.outcome is :final(_)).map(page => page.label.page))
   staying = spares.filter(file => not settled.has(file.label.page))
   leaving = spares.filter(file => settled.has(file.label.page))
-  planned + name_in_place(staying, others) + name_spares(leaving, taken, true)
+  planned + name_in_folder(staying, blocked) + name_spares(leaving, blocked, :shelf)
 }
 
 fn find_spares(files: [Labeled], pages: [Page]) -> List<Labeled> {
@@ -176,36 +193,36 @@ spec fn has_final(number: u16, pages: [Page]) -> Bool {
   any page in pages { page.label.page == number and page.outcome is :final(_) }
 }
 
-fn name_in_place(spares: [Labeled], others: Set<Text>) -> List<Rename> {
+// A spare that has a spare's name for its label keeps it.
+fn name_in_folder(spares: [Labeled], blocked: Set<Location>) -> List<Rename> {
   claim every rename in result {
-    any file in spares { names_spare(rename, file, others, false) }
+    any file in spares { names_spare(rename, file, blocked, :folder) }
   }
 
-  kept = Set.of(spares.filter(file => file.has_spare_name()).map(file => file.name))
-  name_spares(spares.filter(file => not kept.has(file.name)), kept.union(others), false)
+  kept = Set.of(spares.filter(file => file.has_spare_name()).map(file => in_folder(file.name)))
+  name_spares(spares.filter(file => not file.has_spare_name()), kept.union(blocked), :folder)
 }
 
-// In order, each takes the lowest count whose name is free.
-fn name_spares(spares: [Labeled], taken: Set<Text>, is_shelved: Bool) -> List<Rename> {
+// In order, each takes the lowest count whose name is free in that place.
+fn name_spares(spares: [Labeled], taken: Set<Location>, place: Place) -> List<Rename> {
   claim result.size == spares.size
-  claim every i, file in spares { names_spare(result[i], file, taken, is_shelved) }
+  claim every i, file in spares { names_spare(result[i], file, taken, place) }
 
   var planned = List<Rename>(), counts = Map<Label, Int>()
   for file in spares {
     edit count = counts.get_or_insert(file.label, 0)
     count += 1
-    while taken.has(spare_name(file.label, count)) { count += 1 }
-    planned.push(Rename { from: file.name, to: spare_path(file.label, count, is_shelved) })
+    while taken.has(spare_location(file.label, count, place)) { count += 1 }
+    planned.push(Rename { from: file.name, to: spare_location(file.label, count, place) })
   }
 
   planned
 }
 
-// Whether it gives this file a spare's name for its label, and one that isn't taken.
-spec fn names_spare(rename: Rename, file: Labeled, taken: Set<Text>, is_shelved: Bool) -> Bool {
-  rename.from == file.name and any count: Int {
-    rename.to == spare_path(file.label, count, is_shelved)
-      and not taken.has(spare_name(file.label, count))
+// Whether it gives this file a spare's name for its label in that place, and one that isn't taken.
+spec fn names_spare(rename: Rename, file: Labeled, taken: Set<Location>, place: Place) -> Bool {
+  rename.from == file.name and not taken.has(rename.to) and any count: Int {
+    rename.to == Location { place, name: spare_name(file.label, count) }
   }
 }
 
@@ -215,31 +232,26 @@ spec fn is_true_to_label(
   rename: Rename,
   files: [Labeled],
   pages: [Page],
-  is_shelving: Bool,
+  spares_go_to: Place,
 ) -> Bool {
   (any page in pages {
     page.outcome is :final(name)
       and name == rename.from
-      and rename.to == final_name(page.label.page)
+      and rename.to == Location { place: :folder, name: final_name(page.label.page) }
   })
     or any file in files {
-      file.name == rename.from and any count: Int {
-        rename.to == spare_name(file.label, count)
-          or (is_shelving
-            and has_final(file.label.page, pages)
-            and rename.to == spare_path(file.label, count, true))
-      }
+      file.name == rename.from
+        and (rename.to.place is :folder
+          or (spares_go_to is :shelf and has_final(file.label.page, pages)))
+        and any count: Int { rename.to.name == spare_name(file.label, count) }
     }
 }
 
 // One rename on the disk. It takes the file that was first called `file` from one name to another.
-pub data Move { file: Text, from: Text, to: Text, is_last: Bool }
+pub data Move { file: Text, from: Text, to: Location, is_last: Bool }
 
-// Makes the renames in order, so that each move is to a free name. A file that has the name steps
-// aside until its own turn. `holders` gives the file that has each name that's taken.
-//
-// A spare steps aside on its way to the shelf, too. A save can replace it under its own name at any
-// moment, so only under a name that no other program knows can it be checked before it's put away.
+// Makes the renames in order, so that each move is to a free name. A file that steps aside waits
+// under another name until its own turn. `holders` gives the file that has each name in the folder.
 //
 // If a run stops after any move, the next one gives the files the same names that this one would
 // have. That's why finals come first, and why a waiting file's name is a page's, and sorts where
@@ -247,17 +259,27 @@ pub data Move { file: Text, from: Text, to: Text, is_last: Bool }
 pub fn moves(planned: [Rename], holders: Map<Text, Text>) -> List<Move> {
   var all = List<Move>(), moved = Map<Text, Text>()
   for rename in planned {
-    shelved = if is_on_shelf(rename.to) { rename.from } else { none }
-    if (holders.get(rename.to) else shelved) is some(file) and not moved.has(file) {
+    if file_to_step_aside(rename, holders) is some(file) and not moved.has(file) {
       moved[file] = waiting_name(file, holders)
-      all.push(Move { file, from: file, to: moved[file], is_last: false })
+      all.push(Move { file, from: file, to: in_folder(moved[file]), is_last: false })
     }
 
-    from = moved.put(rename.from, rename.to) else rename.from
+    from = moved.put(rename.from, rename.to.name) else rename.from
     all.push(Move { file: rename.from, from, to: rename.to, is_last: true })
   }
 
   all
+}
+
+// Returns any file that has to leave its first name before this rename is made.
+fn file_to_step_aside(rename: Rename, holders: Map<Text, Text>) -> Text? {
+  match rename.to.place {
+    // It's the file that has the wanted name.
+    :folder => holders.get(rename.to.name)
+    // It's the spare itself. A save can replace that under its own name at any moment, so only
+    // under a name that no other program knows can it be checked before it's put away.
+    :shelf => rename.from
+  }
 }
 
 fn waiting_name(start: Str, holders: Map<Text, Text>) -> Text {

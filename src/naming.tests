@@ -1,13 +1,19 @@
 import ./plain_names { Item, random_folder }
 
-fn renames_of(all: [Item], shelve: Bool) -> List<Rename> {
-  items = all.filter(item => not item.name.starts_with("spares/"))
-  shelf = Set.of(all.filter_map(item => Text(try item.name.strip_prefix("spares/"))))
-  files = items.filter_map(item => Labeled { name: item.name, label: try item.label })
-  others = Set.of(items.filter(item => item.label is none).map(item => item.name))
+fn location_of(item: Item) -> Location {
+  name = item.name.strip_prefix("spares/") else return in_folder(item.name)
+  Location { place: :shelf, name }
+}
+
+fn renames_of(items: [Item], shelve: Bool) -> List<Rename> {
+  files = items
+    .filter(item => location_of(item).place is :folder)
+    .filter_map(item => Labeled { name: item.name, label: try item.label })
+  blocked =
+    Set.of(items.map(location_of)).difference(Set.of(files.map(file => in_folder(file.name))))
   pictures = Map.of(items, item => (item.name, item.picture))
-  pages = judge_pages(files, others, (a, b) => pictures[a] == pictures[b])
-  renames(files, pages, others, if shelve { shelf } else { none })
+  pages = judge_pages(files, blocked, (a, b) => pictures[a] == pictures[b])
+  renames(files, pages, blocked, if shelve { :shelf } else { :folder })
 }
 
 test "the names are those of the plain rules, and a second run renames nothing" (seed: u32) {
@@ -18,7 +24,8 @@ test "the names are those of the plain rules, and a second run renames nothing" 
     if item.name != restored[i].name { expected.push((item.name, restored[i].name)) }
   }
 
-  expect renames_of(items, shelve).map(rename => (rename.from, rename.to)).sorted() == expected
+  expect renames_of(items, shelve).map(rename => (rename.from, rename.to.path())).sorted()
+    == expected
   expect renames_of(restored.sorted_by(item => item.name), shelve).is_empty()
 }
 
@@ -48,14 +55,17 @@ test "each move is to a free name, and a run that stops anywhere ends the same" 
   // These are kept in their first order, so that a file is known by its place.
   var items = copy start
   for move in moves(renames_of(start, shelve), Map.of(start, item => (item.name, item.name))) {
-    expect not items.any(item => item.name == move.to)
+    to = move.to.path()
+    expect not items.any(item => item.name == to)
     at = start.find_where(item => item.name == move.file) else panic("no such file")
     expect items[at].name == move.from and items[at].label is not none
-    items[at].name = move.to
+    items[at].name = to
 
-    rest =
-      Map.of(renames_of(items.sorted_by(item => item.name), shelve), next => (next.from, next.to))
-    expect move.is_last == not rest.has(move.to)
+    rest = Map.of(
+      renames_of(items.sorted_by(item => item.name), shelve),
+      next => (next.from, next.to.path()),
+    )
+    expect move.is_last == not rest.has(to)
     expect items.map(item => Item { ..item, name: rest.get(item.name) else item.name })
       == plain_names.restored(start, shelve)
   }
