@@ -93,30 +93,28 @@ fn Chapter.reopen(self, file: Str, name: Str) -> PageFile {
   page
 }
 
-pub fn Chapter.plan(self) -> (List<Page>, List<Rename>) {
+// The pages are from the lowest to the highest.
+pub data Plan { pages: List<Page>, renames: List<Rename> }
+
+pub fn Chapter.plan(self) -> Plan {
   not_labeled = @holders.filter((_, holder) => not @as_read.has(holder))
   blocked = Set.of(not_labeled.map((name, _) => in_folder(name)) + @shelved)
   pages = naming.judge_pages(@labeled, blocked, (first, second) => {
     @reopen(first, first).has_same_picture(@reopen(second, second))
   })
 
-  (pages, naming.renames(@labeled, pages, blocked, @spares_go_to))
+  renames = naming.renames(@labeled, pages, blocked, @spares_go_to)
+  Plan { pages, renames }
 }
 
-// Fails unless the file still has its label, and matches any final that has the same. A save can
-// keep a file's size and time, and no later run would find one that had been shelved.
-fn Chapter.check_is_spare(self, page: PageFile, move: Move, finals: Map<Label, Text>) {
-  label = @as_read[move.file].label
-  is_spare = match finals.get(label) {
-    some(final) => page.has_same_picture(@reopen(final, naming.final_name(label.page)))
-    none => page.sums() == label.sums()
-  }
-
-  if not is_spare { fail io.error(@path(move.from), :changed) }
+// Takes a label that was read, and returns the file that's its page's final, if that has it too.
+fn Plan.final_with(self, label: Label) -> Text? {
+  page = @pages[@pages.partition_point(page => page.label.page < label.page)]
+  if page.label == label and page.outcome is :final(file) { file } else { none }
 }
 
 // Adds each rename to `made` once it's on the disk, and stops at the first that fails.
-pub fn Chapter.rename(self, pages: [Page], renames: [Rename], edit made: List<Rename>) {
+pub fn Chapter.rename(self, plan: Plan, edit made: List<Rename>) {
   claim never uses files except [files.read, io.sync, io.make_folders, PageFile.rename]
   claim before PageFile.rename(_, _) { io.sync returned _ and PageFile.rename never failed }
   claim before io.make_folders(path, durable) {
@@ -125,24 +123,33 @@ pub fn Chapter.rename(self, pages: [Page], renames: [Rename], edit made: List<Re
 
   claim if succeeds { io.sync returned _ and PageFile.rename never failed }
 
-  // A run that was killed may have left a rename that isn't on the disk, and this one builds on it.
-  // A move's new folder has to be synced before its old one.
-  if @spares_go_to is :shelf { io.sync(shelf_of(@folder)) }
-  io.sync(@folder)
-  var finals = Map<Label, Text>(), is_shelf_ready = false
-  for page in pages {
-    if page.outcome is :final(name) { finals[page.label] = name }
-  }
-
-  for move in naming.moves(renames, @holders) {
+  @sync_earlier_renames()
+  moves = naming.moves(plan.renames, @holders)
+  first_to_shelf = moves.find_where(move => move.to.place is :shelf)
+  for index, move in moves {
     page = @reopen(move.file, move.from)
-    if move.to.place is :shelf {
-      @check_is_spare(page, move, finals)
-      if not is_shelf_ready { io.make_folders(shelf_of(@folder)) }
-      is_shelf_ready = true
-    }
-
+    if move.to.place is :shelf { @check_is_spare(page, move, plan) }
+    if index == first_to_shelf { io.make_folders(shelf_of(@folder)) }
     page.rename(@path(move.to.path()))
     if move.is_last { made.push(Rename { from: move.file, to: move.to }) }
   }
+}
+
+// A run that was killed may have left a rename that isn't on the disk, and this one builds on it.
+fn Chapter.sync_earlier_renames(self) {
+  // A move's new folder has to be synced before its old one.
+  if @spares_go_to is :shelf { io.sync(shelf_of(@folder)) }
+  io.sync(@folder)
+}
+
+// Fails unless the file still has its label, and matches any final that has the same. A save can
+// keep a file's size and time, and no later run would find one that had been shelved.
+fn Chapter.check_is_spare(self, page: PageFile, move: Move, plan: Plan) {
+  label = @as_read[move.file].label
+  is_spare = match plan.final_with(label) {
+    some(final) => page.has_same_picture(@reopen(final, naming.final_name(label.page)))
+    none => page.sums() == label.sums()
+  }
+
+  if not is_spare { fail io.error(@path(move.from), :changed) }
 }

@@ -3,11 +3,11 @@ import cli
 import io
 import printf
 import system { Stdout }
-import ./chapter { Chapter }
+import ./chapter { Chapter, Plan }
 import ./contents { Contents }
 import ./label { Label }
 import ./labeling
-import ./naming { Page, Place, Rename }
+import ./naming { Place, Rename }
 import ./page_file { NotAPage }
 import ./price_map
 import ./rules
@@ -118,10 +118,10 @@ fn restore(path: Path, options: Restore) -> u8 {
   spares_go_to: Place = if options.shelve { :shelf } else { :folder }
   var folder = chapter.open(path, options.dry_run, spares_go_to)
   worst = read_labels(edit folder, path)
-  (pages, renames) = folder.plan()
-  if options.dry_run { print_renames(renames) } else { rename_and_print(folder, pages, renames) }
+  plan = folder.plan()
+  if options.dry_run { print_renames(plan.renames) } else { rename_and_print(folder, plan) }
 
-  contents = Contents.of(pages, options.pages)
+  contents = Contents.of(plan.pages, options.pages)
   for line in contents.lines { Console.print(line) }
   max(worst, if contents.is_complete { done } else { turned_down })
 }
@@ -141,9 +141,9 @@ fn read_labels(edit folder: Chapter, path: Path) -> u8 {
   max(worst, io.report(turned_down, "tonelabel: {name}: no labeled pages"))
 }
 
-fn rename_and_print(folder: Chapter, pages: [Page], renames: [Rename]) {
+fn rename_and_print(folder: Chapter, plan: Plan) {
   var made = List<Rename>()
-  folder.rename(pages, renames, edit made) catch e {
+  folder.rename(plan, edit made) catch e {
     print_renames(made)
     fail e
   }
