@@ -252,9 +252,9 @@ pub fn PageFile.differs_only_by_flips(self, other: PageFile) -> Bool {
       strip.each_price((priced_x, priced_y, _) => {
         for y in max(priced_y - 1, top)..min(priced_y + 2, bottom) {
           for x in max(priced_x - 1, 0)..min(priced_x + 2, @header.width) {
-            (at, pixel) = ((y - top) * @header.row_size() + x / 8, u8(0x80) >> (x % 8))
-            ours[at] |= pixel
-            theirs[at] |= pixel
+            (byte, mask) = @header.locate(x, y - top)
+            ours[byte] |= mask
+            theirs[byte] |= mask
           }
         }
       })

@@ -27,6 +27,13 @@ pub fn Header.row_at(self, y: Int) -> Int {
   @rows_at + y * @row_size()
 }
 
+// Returns which byte of some packed rows holds a pixel, and a mask that has just its bit.
+pub inline fn Header.locate(self, x: Size, y: Size) -> (Int, u8) {
+  require x < @width, y < @height
+
+  (y * @row_size() + x / 8, u8(0x80) >> (x % 8))
+}
+
 // Flips one pixel of some packed rows.
 pub fn flip_pixel(edit rows: [u8], header: Header, x: Size, y: Size) {
   require x < header.width, y < header.height, (y + 1) * header.row_size() <= rows.size
@@ -37,7 +44,8 @@ pub fn flip_pixel(edit rows: [u8], header: Header, x: Size, y: Size) {
       == if at == y * header.row_size() + x / 8 { u8(1) << (7 - x % 8) } else { 0 }
   }
 
-  rows[y * header.row_size() + x / 8] ^= u8(0x80) >> (x % 8)
+  (byte, mask) = header.locate(x, y)
+  rows[byte] ^= mask
 }
 
 // Reads the start of a file. If it fails with `cut_short`, more of the file may finish the header.

@@ -4,6 +4,12 @@ test "a header gives the size and where the rows start" {
   expect header.row_size() == 3 and header.row_at(3) == 17
 }
 
+test "a row's first pixel is its highest bit, and each row starts a byte" {
+  header = Header { width: 17, height: 3, rows_at: 8 }
+  expect header.locate(0, 0) == (0, 0x80) and header.locate(15, 0) == (1, 0x01)
+  expect header.locate(16, 2) == (8, 0x80)
+}
+
 test "comments and any spaces may separate the parts" {
   expect read_header("P4 # 9 9\r\n\t8#a\n2#b\nxx") == Header { width: 8, height: 2, rows_at: 19 }
 }

@@ -14,9 +14,11 @@ pub fn draw(page: PageFile, add: fn([u8]) fails io.Error) {
   for index in 0..page.strip_count() {
     (top, bottom) = page.strip_rows(index)
     var grays = List.filled(width * (bottom - top), u8(0))
-    for y, row in page.rows(top, bottom).chunks(page.header.row_size()) {
+    rows = page.rows(top, bottom)
+    for y in 0..bottom - top {
       for x in 0..width {
-        grays[y * width + x] = if (row[x / 8] >> (7 - x % 8)) & 1 == 1 { 0 } else { 255 }
+        (byte, mask) = page.header.locate(x, y)
+        grays[y * width + x] = if rows[byte] & mask != 0 { 0 } else { 255 }
       }
     }
 
