@@ -4,6 +4,7 @@ import system
 import ./label { Label }
 import ./naming { Labeled, Location, Move, Page, Place, Rename, in_folder, shelf_name }
 import ./page_file { PageFile }
+import ./turns { rename_in_turn }
 
 pub type Chapter {
   folder: Path,
@@ -115,13 +116,13 @@ fn Plan.final_with(self, label: Label) -> Text? {
 
 // Adds each rename to `made` once it's on the disk, and stops at the first that fails.
 pub fn Chapter.rename(self, plan: Plan, edit made: List<Rename>) {
-  claim never uses files except [files.read, io.sync, io.make_folders, PageFile.rename]
-  claim before PageFile.rename(_, _) { io.sync returned _ and PageFile.rename never failed }
+  claim never uses files except [files.read, io.sync, io.make_folders, rename_in_turn]
+  claim before rename_in_turn(_, _) { io.sync returned _ and rename_in_turn never failed }
   claim before io.make_folders(path, durable) {
-    identical(path, shelf_of(@folder)) and durable and PageFile.rename never failed
+    identical(path, shelf_of(@folder)) and durable and rename_in_turn never failed
   }
 
-  claim if succeeds { io.sync returned _ and PageFile.rename never failed }
+  claim if succeeds { io.sync returned _ and rename_in_turn never failed }
 
   @sync_earlier_renames()
   moves = naming.moves(plan.renames, @holders)
@@ -130,7 +131,7 @@ pub fn Chapter.rename(self, plan: Plan, edit made: List<Rename>) {
     page = @reopen(move.file, move.from)
     if move.to.place is :shelf { @check_is_spare(page, move, plan) }
     if index == first_to_shelf { io.make_folders(shelf_of(@folder)) }
-    page.rename(@path(move.to.path()))
+    rename_in_turn(page, @path(move.to.path()))
     if move.is_last { made.push(Rename { from: move.file, to: move.to }) }
   }
 }

@@ -12,14 +12,14 @@ import ./prices { Flip, Strip, context_rows }
 
 pub const strip_height = 512
 
-// The bytes before and after the picture are copied this many at a time.
-const piece_size = 64 << 10
+// The bytes before and after the picture are read this many at a time.
+pub const piece_size = 64 << 10
 
 pub data NotAPage { path: Path, problem: pbm.Problem }
 
 pub type PageFile {
-  path: Path,
-  file: io.File,
+  pub readonly path: Path,
+  pub readonly file: io.File,
   pub readonly as_opened: io.Stat,
   pub readonly header: pbm.Header,
 }
@@ -51,42 +51,6 @@ fn from_file(path: Path, take file: io.File) -> PageFile {
 
 pub fn open_to_write(path: Path) -> PageFile {
   from_file(path, io.open_to_write(path, create: false))
-}
-
-// Waits until no other run is writing or renaming the file, and keeps them waiting until it's
-// dropped.
-pub fn PageFile.lock(self) { @file.lock() }
-
-// Whether a file that's no longer current lost its name, and wasn't just renamed or written to.
-// Some disks, such as NFS, give a hidden name to a file that's replaced while it's open.
-pub fn PageFile.was_replaced(self) -> Bool {
-  if @file.stat() != @as_opened { return false }
-  match FileInfo.real_path_of(@file.handle) {
-    :ok(now) => last_name(now).starts_with(".")
-    :failed(:missing | :unsupported) => true
-    :failed(reason) => fail @file.error(reason)
-  }
-}
-
-pub fn last_name(path: Str) -> Str { path.cut_last('/').1 else path }
-
-// Renames the page, durably, and fails if the name is taken. A write that's under way saves to the
-// old name, which another page may have by then. So this waits for it, and fails if it saved.
-pub fn PageFile.rename(self, to: Path) {
-  claim never uses files except [files.read, io.File.lock, io.rename_new]
-  claim before PageFile.is_current(_) { io.File.lock returned _ }
-  claim before io.rename_new(old_path, new_path, durable) {
-    identical(old_path, @path)
-      and identical(new_path, to)
-      and durable
-      and PageFile.is_current returned true
-  }
-
-  claim if succeeds { io.rename_new returned _ }
-
-  @file.lock(shared: true)
-  @check_current()
-  io.rename_new(@path, to)
 }
 
 pub fn PageFile.is_current(self) -> Bool {
@@ -238,42 +202,6 @@ proof fn same_pages_have_same_strips(first: Strip, second: Strip, ours: Picture,
   claim first.ink == second.ink
 
   bitmap.pixels_are_all_there_is(first.ink, second.ink)
-}
-
-// Whether two files are the same, apart from pixels that writes could have flipped. Those have a
-// price in one file or the other, or are next to one that does, since each write moves outlines.
-pub fn PageFile.differs_only_by_flips(self, other: PageFile) -> Bool {
-  if (@header, @as_opened.size) != (other.header, other.as_opened.size) { return false }
-  for index in 0..@strip_count() {
-    (top, bottom) = @strip_rows(index)
-    var ours = @rows(top, bottom), theirs = other.rows(top, bottom)
-    if ours == theirs { continue }
-    for strip in [@strip(index), other.strip(index)] {
-      strip.each_price((priced_x, priced_y, _) => {
-        for y in max(priced_y - 1, top)..min(priced_y + 2, bottom) {
-          for x in max(priced_x - 1, 0)..min(priced_x + 2, @header.width) {
-            (byte, mask) = @header.locate(x, y - top)
-            ours[byte] |= mask
-            theirs[byte] |= mask
-          }
-        }
-      })
-    }
-
-    if ours != theirs { return false }
-  }
-
-  @has_same_bytes(other, 0, @header.rows_at)
-    and @has_same_bytes(other, @header.row_at(@header.height), @as_opened.size)
-}
-
-fn PageFile.has_same_bytes(self, other: PageFile, start: Int, end: Int) -> Bool {
-  for at in start..end by piece_size {
-    size = min(end - at, piece_size)
-    if @file.read_exact(at, size) != other.file.read_exact(at, size) { return false }
-  }
-
-  true
 }
 
 // Whether it's one of the page's strips, with all its context.

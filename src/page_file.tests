@@ -91,33 +91,3 @@ test "a blank margin makes copies differ" {
   expect not are_same_picture(narrow, wide) and not are_same_picture(wide, narrow)
   expect not are_same_picture(narrow, tall) and not are_same_picture(tall, narrow)
 }
-
-fn differ_only_by_flips(first: [u8], second: [u8]) -> Bool {
-  io.save("a", first)
-  io.save("b", second)
-  open("a").differs_only_by_flips(open("b"))
-}
-
-test "a page differs from itself by flips, but not by line art or by a mark on open paper" {
-  page = Drawing(125, 600, (x, y) => x == 120 or (x < 64 and 460 <= y < 560 and is_tone(x, y)))
-  var flipped = copy page
-  page.as_one_strip().each_price((x, y, _) => if (x + y) % 9 == 0 { flipped.flip(x, y) })
-  expect flipped != page and differ_only_by_flips(page.file(), flipped.file())
-
-  (x, y) = each((120, 0), (119, 511), (120, 512), (0, 0), (124, 599))
-  flipped.flip(x, y)
-  expect not differ_only_by_flips(page.file(), flipped.file())
-}
-
-test "files that differ outside their pixels don't differ only by flips" {
-  long = "0".repeat(70_000)
-  (ours, theirs) = each(
-    ("P4 7 1 \0", "P4 8 1 \0"),
-    ("P4 7 1 \0", "P4 7 1 \u{1}"),
-    ("P4 7 1 \0", "P4 7 1 \0\0"),
-    ("P4 #{long}a\n7 1 \0", "P4 #{long}b\n7 1 \0"),
-    ("P4 7 1 \0{long}a", "P4 7 1 \0{long}b"),
-  )
-
-  expect differ_only_by_flips(ours, ours) and not differ_only_by_flips(ours, theirs)
-}

@@ -1,8 +1,8 @@
 // These tests have a `write` wait for its turn, while other runs and programs use its file's name.
 import file_details
-import system
+import system { FakeDisk }
 import server/scenarios { CommandResult, run_command, write_file }
-import ./drawing { grain }
+import ./drawing { Drawing, grain, is_tone }
 import ./folders { expect_files, files, with_folder }
 import ./machine {
   as_another_program, at_each_pause, contents, failure, make_link, run_paused, with_small_page,
@@ -183,4 +183,38 @@ test "a write never labels another revision of its page that gets the name" with
   (drawing, upset) =
     each((1, Upset.restored), (1, :moved_over), (2, :restored), (2, :shelved), (2, :swapped))
   expect_other_page_is_kept(shaded_page(2, 1, 1), 1, shaded_page(drawing, 1, 5), upset)
+}
+
+// Which new files pass for the page
+
+fn pass_as_one_page(first: [u8], second: [u8]) -> Bool {
+  io.save("a", first)
+  io.save("b", second)
+  differ_only_by_flips(page_file.open("a"), page_file.open("b"))
+}
+
+test "a page differs from itself by flips, but not by line art or by a mark on open paper"
+    with Fs, Disk, FileInfo, FileControl = FakeDisk.new() {
+  page = Drawing(125, 600, (x, y) => x == 120 or (x < 64 and 460 <= y < 560 and is_tone(x, y)))
+  var flipped = copy page
+  page.as_one_strip().each_price((x, y, _) => if (x + y) % 9 == 0 { flipped.flip(x, y) })
+  expect flipped != page and pass_as_one_page(page.file(), flipped.file())
+
+  (x, y) = each((120, 0), (119, 511), (120, 512), (0, 0), (124, 599))
+  flipped.flip(x, y)
+  expect not pass_as_one_page(page.file(), flipped.file())
+}
+
+test "files that differ outside their pixels don't differ only by flips"
+    with Fs, Disk, FileInfo, FileControl = FakeDisk.new() {
+  long = "0".repeat(70_000)
+  (ours, theirs) = each(
+    ("P4 7 1 \0", "P4 8 1 \0"),
+    ("P4 7 1 \0", "P4 7 1 \u{1}"),
+    ("P4 7 1 \0", "P4 7 1 \0\0"),
+    ("P4 #{long}a\n7 1 \0", "P4 #{long}b\n7 1 \0"),
+    ("P4 7 1 \0{long}a", "P4 7 1 \0{long}b"),
+  )
+
+  expect pass_as_one_page(ours, ours) and not pass_as_one_page(ours, theirs)
 }
