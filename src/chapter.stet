@@ -1,6 +1,7 @@
 // A folder of pages, whose labels are read and whose files are then renamed.
 import io
 import system
+import ./copies { have_same_picture }
 import ./label { Label }
 import ./naming { Labeled, Location, Move, Page, Place, Rename, in_folder, shelf_name }
 import ./page_file { PageFile }
@@ -101,7 +102,7 @@ pub fn Chapter.plan(self) -> Plan {
   not_labeled = @holders.filter((_, holder) => not @as_read.has(holder))
   blocked = Set.of(not_labeled.map((name, _) => in_folder(name)) + @shelved)
   pages = naming.judge_pages(@labeled, blocked, (first, second) => {
-    @reopen(first, first).has_same_picture(@reopen(second, second))
+    have_same_picture(@reopen(first, first), @reopen(second, second))
   })
 
   renames = naming.renames(@labeled, pages, blocked, @spares_go_to)
@@ -148,7 +149,7 @@ fn Chapter.sync_earlier_renames(self) {
 fn Chapter.check_is_spare(self, page: PageFile, move: Move, plan: Plan) {
   label = @as_read[move.file].label
   is_spare = match plan.final_with(label) {
-    some(final) => page.has_same_picture(@reopen(final, naming.final_name(label.page)))
+    some(final) => have_same_picture(page, @reopen(final, naming.final_name(label.page)))
     none => page.sums() == label.sums()
   }
 

@@ -151,59 +151,6 @@ pub fn PageFile.sums(self) -> u64 {
   tally.sums()
 }
 
-// Whether two pages have the same width, height and pixels, whatever else is in their files.
-pub fn PageFile.has_same_picture(self, other: PageFile) -> Bool {
-  claim never uses files except [files.read]
-  claim every ours: List<u8> {
-    every theirs: List<u8> {
-      if succeeds and @holds(ours) and other.holds(theirs) {
-        result
-          == (@header.width == other.header.width
-            and @header.height == other.header.height
-            and @picture(ours).agrees_above(other.picture(theirs), @header.height))
-      }
-    }
-  }
-
-  if (@header.width, @header.height) != (other.header.width, other.header.height) { return false }
-  for index in 0..@strip_count() {
-    invariant every ours: List<u8> {
-      every theirs: List<u8> {
-        if @holds(ours) and other.holds(theirs) {
-          @picture(ours)
-            .agrees_above(other.picture(theirs), min(index * strip_height, @header.height))
-        }
-      }
-    }
-
-    (first, second) = (@strip(index), other.strip(index))
-    prove every ours: List<u8> {
-      every theirs: List<u8> {
-        if @holds(ours)
-            and other.holds(theirs)
-            and @picture(ours).agrees_above(other.picture(theirs), @header.height) {
-          first.ink == second.ink
-        }
-      }
-    } by {
-      same_pages_have_same_strips(first, second, @picture(ours), other.picture(theirs))
-    }
-
-    if first.ink != second.ink { return false }
-  }
-
-  true
-}
-
-proof fn same_pages_have_same_strips(first: Strip, second: Strip, ours: Picture, theirs: Picture) {
-  require is_strip_of(first, ours), is_strip_of(second, theirs), first.top == second.top
-  require ours.width == theirs.width, ours.bottom == theirs.bottom
-  require ours.agrees_above(theirs, ours.bottom)
-  claim first.ink == second.ink
-
-  bitmap.pixels_are_all_there_is(first.ink, second.ink)
-}
-
 // Whether it's one of the page's strips, with all its context.
 pub spec fn is_strip_of(strip: Strip, page: Picture) -> Bool {
   strip.top % strip_height == 0
