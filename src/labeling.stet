@@ -9,6 +9,7 @@ import ./page_file { PageFile, is_strip_of, strip_height }
 import ./picture { Picture }
 import ./prices { Flip, Strip }
 import ./rules { are_cheapest, has_too_little_freedom, is_priced }
+import ./saving { save_flipped, sync_name }
 import ./survey { Survey }
 import ./turns
 
@@ -18,23 +19,15 @@ const strips_at_once = 8
 // Returns the flips that it made, or none if the page has too little freedom.
 pub fn write(path: Path, label: Label) -> List<Flip>? {
   // A page that's refused is left as it was.
-  claim if succeeds and result is none { PageFile.save_flipped never called }
-  claim never uses files except [
-    files.read,
-    turns.open_in_turn,
-    io.sync,
-    PageFile.sync_name,
-    PageFile.save_flipped,
-  ]
+  claim if succeeds and result is none { save_flipped never called }
+  claim never uses files except [files.read, turns.open_in_turn, io.sync, sync_name, save_flipped]
 
   // What it returns is what `plan` found for this label, and that's all that it saves.
   claim if succeeds {
     any plan(_, wanted) returned flips { wanted == label and flips == result }
   }
 
-  claim if succeeds and result is some(flips) and not flips.is_empty() {
-    PageFile.save_flipped returned _
-  }
+  claim if succeeds and result is some(flips) and not flips.is_empty() { save_flipped returned _ }
 
   // Whatever the answer, it's only given if the file is then found to be the one that was read.
   claim if succeeds {
@@ -42,15 +35,15 @@ pub fn write(path: Path, label: Label) -> List<Flip>? {
   }
 
   // It only reports a label once the folder that really holds the page has been synced.
-  claim if succeeds and result is not none { PageFile.sync_name returned _ }
+  claim if succeeds and result is not none { sync_name returned _ }
 
   // If the page has the label already, the bytes that hold it are synced too.
   claim if succeeds and result is some(flips) and flips.is_empty() {
     any io.sync(synced) returned _ { identical(synced, path) }
   }
 
-  claim PageFile.save_flipped.calls.size <= 1
-  claim before PageFile.save_flipped(page, flips, sums) {
+  claim save_flipped.calls.size <= 1
+  claim before save_flipped(page, flips, sums) {
     sums == label.sums() and every contents: List<u8> {
       if page.holds(contents) { are_cheapest(flips, page.picture(contents), label) }
     }
@@ -65,10 +58,10 @@ pub fn write(path: Path, label: Label) -> List<Flip>? {
   if flips.is_empty() {
     // The page may not be on the disk yet, if it was just copied in or its write was stopped.
     io.sync(path)
-    page.sync_name()
+    sync_name(page)
     page.check_current()
   } else {
-    page.save_flipped(flips, label.sums())
+    save_flipped(page, flips, label.sums())
   }
 
   flips

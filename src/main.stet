@@ -11,9 +11,10 @@ import ./naming { Place, Rename }
 import ./page_file { NotAPage }
 import ./price_map
 import ./rules
+import ./saving
 
 // No command flips a pixel of line art, or one within 16 pixels of it.
-claim before page_file.PageFile.save_flipped(page, flips, _) {
+claim before saving.save_flipped(page, flips, _) {
   every contents: List<u8> {
     if page.holds(contents) {
       every flip in flips { rules.is_clear_of_line_art(flip, page.picture(contents)) }

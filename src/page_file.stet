@@ -1,14 +1,10 @@
-// A page's file, which is read and written a strip at a time.
-import file_changes
-import file_details
+// A page's open file, which is read a strip at a time.
 import io
-import unix { FileInfo }
 import ./bitmap { Bitmap }
-import ./flipping { flip_rows, is_flipped }
 import ./parity { Tally }
 import ./pbm
 import ./picture { Picture }
-import ./prices { Flip, Strip, context_rows }
+import ./prices { Strip, context_rows }
 
 pub const strip_height = 512
 
@@ -181,162 +177,4 @@ pub fn PageFile.strip(self, index: Size) -> Strip {
   }
 
   Strip { top, bottom, ink_top, ink }
-}
-
-// Replaces the file with a copy that has these flips, all or nothing. The copy is only kept if it
-// has the expected sums, and nobody else has saved the page meanwhile.
-pub fn PageFile.save_flipped(self, flips: [Flip], expected_sums: u64) {
-  claim never uses files except [
-    files.read,
-    file_changes.save_by_writer,
-    file_changes.Writer.add,
-    file_changes.Writer.sync,
-    PageFile.sync_name,
-  ]
-
-  claim before file_changes.save_by_writer(path, _, _) { identical(path, @path) }
-  claim before PageFile.copy_flipped(_, made, sums, _) { made == flips and sums == expected_sums }
-  claim PageFile.copy_flipped.calls.size <= 1
-  claim if succeeds {
-    PageFile.copy_flipped returned _
-      and PageFile.is_current returned true
-      and PageFile.sync_name returned _
-  }
-
-  // A durable save would wait for the disk after the last look at the old file, and overwrite
-  // whatever was saved during that wait. So this does both of the save's syncs itself.
-  file_changes.save_by_writer(@path, durable: false, out => {
-    _ = @copy_flipped(flips, expected_sums, piece => out.add(piece))
-    out.sync()
-    @check_current()
-  })
-
-  @sync_name()
-}
-
-// Makes the latest replacement of the file last. Through a link, that's in the file's own folder.
-pub fn PageFile.sync_name(self) { io.sync_parent(file_details.resolve_link(@path)) }
-
-// Passes the new file's bytes to `add`. For proofs, it returns all that it passed.
-fn PageFile.copy_flipped(
-  self,
-  flips: [Flip],
-  expected_sums: u64,
-  add: fn([u8]) fails io.Error,
-) -> ProofOnly<List<u8>> {
-  claim never uses files except [files.read, add]
-
-  // The new file differs from the old one at the flips, and nowhere else.
-  claim every contents: List<u8> {
-    if succeeds and @holds(contents) {
-      result.size == contents.size >= @header.row_at(@header.height)
-        and is_flipped(result, contents, @header, flips, 0)
-    }
-  }
-
-  // It fails unless the new file has the expected sums, as the format defines them.
-  claim every saved: List<u8> {
-    if succeeds and saved == result { parity.sums_of(@picture(saved)) == expected_sums }
-  }
-
-  var output = Output {}, tally = Tally.new()
-  @copy_range(0, @header.rows_at, edit output, add)
-  proof flipping.no_flips_outside_rows(output.bytes, @header, flips, 0)
-  for index in 0..@strip_count() {
-    spec done = min(index * strip_height, @header.height)
-
-    invariant output.bytes.size == @header.rows_at + done * @header.row_size()
-    invariant every contents: List<u8> {
-      if @holds(contents) { is_flipped(output.bytes, contents, @header, flips, 0) }
-    }
-
-    invariant every saved: List<u8> {
-      if output.bytes.is_prefix_of(saved) {
-        tally.total() == parity.sums_above(@picture(saved), done)
-      }
-    }
-
-    (top, bottom) = @strip_rows(index)
-    var rows = @rows(top, bottom)
-    spec old_rows = rows
-    flip_rows(edit rows, @header, top, bottom, flips)
-    spec had = tally.total()
-    tally.add_rows(rows, @header.width, top)
-    spec before = output.bytes
-    output.append(rows, add)
-    spec strip = Picture { bytes: rows, width: @header.width, top, bottom }
-    prove tally.total() == had ^ parity.sums_of(strip)
-    prove every saved: List<u8> {
-      if output.bytes.is_prefix_of(saved) {
-        tally.total() == parity.sums_above(@picture(saved), bottom)
-      }
-    } by {
-      prove before.is_prefix_of(saved)
-      picture.slice_is_part(@picture(saved), strip)
-      parity.strips_add_up(@picture(saved), strip, bottom)
-    }
-
-    prove every contents: List<u8> {
-      if @holds(contents) { is_flipped(output.bytes, contents, @header, flips, 0) }
-    } by {
-      flipping.pieces_join(before, rows, old_rows, contents, @header, flips)
-    }
-  }
-
-  spec before = output.bytes
-  @copy_range(@header.row_at(@header.height), @file.size(), edit output, add)
-  prove every contents: List<u8> {
-    if @holds(contents) { is_flipped(output.bytes, contents, @header, flips, 0) }
-  } by {
-    rest = contents[before.size..]
-    flipping.no_flips_outside_rows(rest, @header, flips, before.size)
-    flipping.pieces_join(before, rest, rest, contents, @header, flips)
-  }
-
-  if tally.sums() != expected_sums { fail @file.error(:changed) }
-  output.bytes
-}
-
-// Copies bytes that hold no pixels.
-fn PageFile.copy_range(
-  self,
-  start: Size,
-  end: Size,
-  edit output: Output,
-  add: fn([u8]) fails io.Error,
-) {
-  claim if succeeds {
-    output.bytes.size == (old output).bytes.size + max(end - start, 0)
-      and (old output).bytes.is_prefix_of(output.bytes)
-  }
-
-  claim every contents: List<u8> {
-    if succeeds and @holds(contents) and start < end {
-      end <= contents.size and output.bytes == (old output).bytes + contents[start..end]
-    }
-  }
-
-  var at = start
-  while at < end {
-    invariant start <= at <= max(start, end)
-      and output.bytes.size == (old output).bytes.size + at - start
-      and (old output).bytes.is_prefix_of(output.bytes)
-    invariant every contents: List<u8> {
-      if @holds(contents) and start < at {
-        at <= contents.size and output.bytes == (old output).bytes + contents[start..at]
-      }
-    }
-
-    piece = @file.read_exact(at, min(end - at, piece_size)) else fail @file.error(:changed)
-    output.append(piece, add)
-    at += piece.size
-  }
-}
-
-// A record, for proofs, of what has gone to the new file. Don't call `add` except through this.
-type Output { bytes: ProofOnly<List<u8>> = proof_only([]) }
-
-fn Output.append(edit self, piece: [u8], add: fn([u8]) fails io.Error) {
-  add(piece)
-  @bytes = proof_only(@bytes + piece)
 }

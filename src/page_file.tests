@@ -26,37 +26,3 @@ test "a strip is priced just as it would be in the whole page" {
   expect by_strips == whole
   if shape_height == 16 { expect not whole.is_empty() }
 }
-
-test "work that someone saves during a write is never overwritten" {
-  theirs = grain(40, 40, 30, 2).file()
-  io.save("a", grain(40, 40, 30, 1).file())
-  page = open("a")
-  sums = page.sums()
-  io.save("a", theirs)
-  expect page.save_flipped([], sums) fails io.Error { reason: :changed, .. }
-  expect io.read("a") == theirs
-}
-
-test "a copy whose sums are wrong isn't kept" {
-  original = grain(40, 40, 30, 1).file()
-  io.save("a", original)
-  page = open("a")
-  expect page.save_flipped([Flip { x: 3, y: 4, price: 1 }], page.sums()) fails io.Error {
-    reason: :changed,
-    ..,
-  }
-
-  expect io.read("a") == original
-}
-
-test "a page that's cut short after it's opened is neither read nor saved" {
-  original = grain(40, 40, 30, 1).file()
-  io.save("a", original)
-  page = open("a")
-  sums = page.sums()
-  size = each(3, 100)  // in the header, or in the rows
-  io.open_to_write("a").resize(size)
-  expect page.sums() fails io.Error { reason: :changed, .. }
-  expect page.save_flipped([], sums) fails io.Error { reason: :changed, .. }
-  expect io.read("a") == original[..size]
-}
