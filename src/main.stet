@@ -1,12 +1,12 @@
 // The tonelabel command: its arguments, messages and exit codes.
 import cli
 import io
-import printf
 import system { Stdout }
 import ./chapter { Chapter, Plan }
 import ./contents { Contents }
 import ./label { Label }
 import ./labeling
+import ./messages
 import ./naming { Place, Rename }
 import ./page_file { NotAPage }
 import ./price_map
@@ -65,7 +65,7 @@ const failed: u8 = 2
 fn write_label(path: Path, options: Write) -> u8 {
   label = Label { page: options.page, revision: options.revision }
   flips = labeling.write(path, label)
-    else return io.report(turned_down, "tonelabel: {path}: too little shading to hold this label")
+    else return messages.about_page(turned_down, path, "too little shading to hold this label")
 
   cost = flips.sum(flip => Int(flip.price))
   print_about(path, "{label} ({flips.size.with_noun("flip", "flips")}, cost {cost})")
@@ -79,7 +79,7 @@ fn read_label(path: Path) -> u8 {
 }
 
 fn report_no_label(path: Path) -> u8 {
-  io.report(turned_down, "tonelabel: {path}: no label, or the picture has been altered")
+  messages.about_page(turned_down, path, "no label, or the picture has been altered")
 }
 
 fn draw_prices(path: Path, options: Prices) -> u8 {
@@ -98,14 +98,10 @@ fn draw_prices(path: Path, options: Prices) -> u8 {
   }
 
   out = options.out.path()
-  if io.is_same_file(out, path) { return io.report(failed, "tonelabel: --out is an input") }
+  if io.is_same_file(out, path) { return messages.say(failed, "--out is an input") }
   page = page_file.open(path)
   if not price_map.may_save_to(out) {
-    name = system.unquoted_line(out.display())
-    return io.report(
-      failed,
-      "tonelabel: {name}: it isn't a picture of prices, so it won't be replaced",
-    )
+    return messages.about_file(failed, out, "it isn't a picture of prices, so it won't be replaced")
   }
 
   io.save_or_print(out, add => price_map.draw(page, add))
@@ -138,8 +134,7 @@ fn read_labels(edit folder: Chapter, path: Path) -> u8 {
   }
 
   if not folder.labeled.is_empty() { return worst }
-  name = system.unquoted_line(path.display())
-  max(worst, io.report(turned_down, "tonelabel: {name}: no labeled pages"))
+  max(worst, messages.about_file(turned_down, path, "no labeled pages"))
 }
 
 fn rename_and_print(folder: Chapter, plan: Plan) {
@@ -154,22 +149,20 @@ fn rename_and_print(folder: Chapter, plan: Plan) {
 
 fn print_renames(renames: [Rename]) {
   for rename in renames.sorted_by(rename => system.raw_name_bytes(rename.from)) {
-    Console.print("{printf.replace_control_chars(rename.from)} -> {rename.to.path()}")
+    Console.print("{messages.name_in_report(rename.from)} -> {rename.to.path()}")
   }
 }
 
-// A file's name comes from other people, so it mustn't be able to forge a line.
 fn print_about(path: Path, news: Str) {
-  Console.print("{printf.replace_control_chars("{path}")}: {news}")
+  Console.print("{messages.name_in_report("{path}")}: {news}")
 }
 
 // Returns the job's exit code, or reports why it failed.
 fn reporting(job: fn() -> u8 fails io.Error | NotAPage) -> u8 {
   job() catch e {
     match e {
-      io.Error(error) => io.report(failed, "tonelabel: {system.unquoted_line(error.unquoted())}")
-      NotAPage { path, problem } =>
-        io.report(failed, "tonelabel: {path}: {system.unquoted_line(problem.message)}")
+      io.Error(error) => messages.about_error(failed, error)
+      NotAPage { path, problem } => messages.about_page(failed, path, problem.message)
     }
   }
 }
@@ -177,11 +170,11 @@ fn reporting(job: fn() -> u8 fails io.Error | NotAPage) -> u8 {
 // Returns a run's exit code, unless some of what it printed was lost.
 fn finish_report(code: u8) -> u8 {
   :failed(reason) = Stdout.flush() else return code
-  reporting(() => fail io.Error { path: "standard output", reason })
+  messages.about_error(failed, io.Error { path: "standard output", reason })
 }
 
 fn main() -> u8 {
-  command = cli.read<Command>("tonelabel", prints_help: false) catch e {
+  command = cli.read<Command>(messages.program, prints_help: false) catch e {
     return finish_report(cli.report(e))
   }
 

@@ -1,5 +1,4 @@
 // These tests give each message a name that isn't plain.
-import io
 import server/scenarios { CommandResult, run_command }
 import ./machine { as_another_program, failure, with_tool }
 import ./samples { p1_r1, unlabeled }
