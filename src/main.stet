@@ -3,13 +3,13 @@ import cli
 import io
 import system { Stdout }
 import ./chapter { Chapter, Plan }
-import ./contents { Contents }
 import ./label { Label }
 import ./labeling
 import ./messages
 import ./naming { Place, Rename }
 import ./page_file { NotAPage }
 import ./price_map
+import ./report { PageList, print_renames }
 import ./rules
 import ./saving
 
@@ -118,9 +118,9 @@ fn restore(path: Path, options: Restore) -> u8 {
   plan = folder.plan()
   if options.dry_run { print_renames(plan.renames) } else { rename_and_print(folder, plan) }
 
-  contents = Contents.of(plan.pages, options.pages)
-  for line in contents.lines { Console.print(line) }
-  max(worst, if contents.is_complete { done } else { turned_down })
+  page_list = PageList.of(plan.pages, options.pages)
+  page_list.print()
+  max(worst, if page_list.is_complete { done } else { turned_down })
 }
 
 fn read_labels(edit folder: Chapter, path: Path) -> u8 {
@@ -145,12 +145,6 @@ fn rename_and_print(folder: Chapter, plan: Plan) {
   }
 
   print_renames(made)
-}
-
-fn print_renames(renames: [Rename]) {
-  for rename in renames.sorted_by(rename => system.raw_name_bytes(rename.from)) {
-    Console.print("{messages.name_in_report(rename.from)} -> {rename.to.path()}")
-  }
 }
 
 fn print_about(path: Path, news: Str) {

@@ -91,14 +91,14 @@ pub simd fn Strip.shading(self) -> List<Shading> {
 }
 
 // What a cell or a square of cells holds. A dot belongs to the cell that has its position.
-data Contents {
+data CellCounts {
   has_line_art: Bool = false,
   dot_count: u32 = 0,
   areas: u32 = 0,
   squared_areas: u32 = 0,
 }
 
-inline fn Contents.add(edit self, other: Contents) {
+inline fn CellCounts.add(edit self, other: CellCounts) {
   @has_line_art |= other.has_line_art
   @dot_count += other.dot_count
   @areas += other.areas
@@ -106,7 +106,7 @@ inline fn Contents.add(edit self, other: Contents) {
 }
 
 // There's a border of two empty cells all round.
-type Cells { stride: Size, contents: List<Contents> }
+type Cells { stride: Size, counts: List<CellCounts> }
 
 fn Cells.new(ink: Bitmap) -> Cells {
   // Each cell that has any line art is marked.
@@ -120,11 +120,11 @@ fn Cells.new(ink: Bitmap) -> Cells {
 
   stride = ink.width.ceil_div(cell_side) + 4
   count = stride * (ink.height.ceil_div(cell_side) + 4)
-  var cells = Cells { stride, contents: List.filled(count, Contents {}) }
+  var cells = Cells { stride, counts: List.filled(count, CellCounts {}) }
   art = dots.line_art(ink, dot => {
     at = cells.index(dot.x / cell_side, dot.y / cell_side)
     area = u32(dot.area)
-    cells.contents[at].add(Contents { dot_count: 1, areas: area, squared_areas: area * area })
+    cells.counts[at].add(CellCounts { dot_count: 1, areas: area, squared_areas: area * area })
   })
 
   for row in 0..ink.height.ceil_div(cell_side) {
@@ -170,15 +170,15 @@ inline fn Cells.mark(edit self, column: Int, row: Int) {
   }
 
   at = @index(column, row)
-  @contents[at].has_line_art = true
+  @counts[at].has_line_art = true
 }
 
 inline fn Cells.index(self, column: Int, row: Int) -> Int { (row + 2) * @stride + column + 2 }
 
-inline fn Cells.square(self, left: Int, top: Int, side: Int) -> Contents {
+inline fn Cells.square(self, left: Int, top: Int, side: Int) -> CellCounts {
   claim if not result.has_line_art { is_unmarked(self, left, top, side, side) }
 
-  var held = Contents {}
+  var held = CellCounts {}
   for row in top..top + side {
     for column in left..left + side {
       invariant if not held.has_line_art {
@@ -186,7 +186,7 @@ inline fn Cells.square(self, left: Int, top: Int, side: Int) -> Contents {
           and is_unmarked(self, left, row, column - left, 1)
       }
 
-      held.add(@contents[@index(column, row)])
+      held.add(@counts[@index(column, row)])
     }
   }
 

@@ -3,7 +3,7 @@
 part of prices
 
 spec fn Cells.is_marked(self, column: Int, row: Int) -> Bool {
-  @contents.get((row + 2) * @stride + column + 2) is some(held) and held.has_line_art
+  @counts.get((row + 2) * @stride + column + 2) is some(held) and held.has_line_art
 }
 
 spec fn is_unmarked(cells: Cells, left: Int, top: Int, width: Int, height: Int) -> Bool {
