@@ -1,4 +1,4 @@
-#!/usr/bin/env python3
+#!/usr/bin/env -S python3 -B
 """Runs the built program on B4 pages at 600 and 1200 dpi.
 
 The label is also read here, straight from the format in README.md, so a change that would lose the
@@ -6,13 +6,9 @@ labels in existing pages fails this test.
 """
 import os
 import struct
-import subprocess
-import sys
 import zlib
 
-sys.dont_write_bytecode = True
-sys.path.insert(0, os.path.join(os.path.dirname(os.path.abspath(__file__)), "..", "demo"))
-import draw_page
+from helpers import draw_page, run
 
 WORD = (1 << 64) - 1
 
@@ -42,11 +38,6 @@ def sums(page, rows):
         if odd_groups >> group & 1:
             total ^= column(group)
     return total
-
-
-def run(*arguments):
-    result = subprocess.run([os.environ["PROGRAM"], *arguments], capture_output=True, text=True)
-    return result.returncode, result.stdout, result.stderr
 
 
 def load(page, path):

@@ -1,27 +1,17 @@
-#!/usr/bin/env python3
+#!/usr/bin/env -S python3 -B
 """Runs the built program on links, pipes, streams, a folder and a name that tries to forge a line."""
 import os
-import subprocess
-import sys
 from pathlib import Path
 
-sys.dont_write_bytecode = True
-sys.path.insert(0, os.path.join(os.path.dirname(os.path.abspath(__file__)), "..", "demo"))
-import draw_page
-
-
-def run(*arguments):
-    result = subprocess.run([os.environ["PROGRAM"], *arguments], capture_output=True, text=True, timeout=60)
-    return result.returncode, result.stdout, result.stderr
+from helpers import run, small_page
 
 
 def write(name):
     return run("write", name, "--page", "4", "--revision", "1")
 
 
-sample = draw_page.draw(800, 800)
-sample.save("page.pbm", (tone | lines for tone, lines in zip(sample.tone, sample.lines)))
-unlabeled = Path("page.pbm").read_bytes()
+unlabeled = small_page()
+Path("page.pbm").write_bytes(unlabeled)
 os.link("page.pbm", "hard.pbm")
 os.symlink("page.pbm", "soft.pbm")
 
@@ -55,8 +45,7 @@ assert os.path.islink("soft.pgm") and Path("prices.pgm").read_text() == picture
 def draw_with_log(out, stream):
     Path("log").write_text("earlier\n")
     with open("log", "a") as log:
-        command = [os.environ["PROGRAM"], "prices", "dot.pbm", "--out", out]
-        code = subprocess.run(command, timeout=60, **{"stderr": subprocess.DEVNULL, stream: log}).returncode
+        code = run("prices", "dot.pbm", "--out", out, **{stream: log})[0]
     return code, Path("log").read_text()
 
 

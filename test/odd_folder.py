@@ -1,35 +1,13 @@
-#!/usr/bin/env python3
+#!/usr/bin/env -S python3 -B
 """Runs the built program's restore on odd names and files, on a long ring, with a shelf, and beside other runs."""
 import contextlib
 import fcntl
 import os
 import subprocess
-import sys
 import time
 from pathlib import Path
 
-sys.dont_write_bytecode = True
-sys.path.insert(0, os.path.join(os.path.dirname(os.path.abspath(__file__)), "..", "demo"))
-import draw_page
-
-
-def start(*arguments):
-    command = [os.environ["PROGRAM"], *arguments]
-    return subprocess.Popen(command, stdout=subprocess.PIPE, stderr=subprocess.PIPE, text=True)
-
-
-def finish(process):
-    output, errors = process.communicate(timeout=120)
-    return process.returncode, output, errors
-
-
-def run(*arguments):
-    return finish(start(*arguments))
-
-
-def labeled(page, revision):
-    assert run("write", "sample.pbm", "--page", str(page), "--revision", str(revision))[0] == 0
-    return Path("sample.pbm").read_bytes()
+from helpers import differing_copies, finish, labeled, run, run_checks, start
 
 
 def fill(folder, files):
@@ -71,6 +49,7 @@ def check_odd_files():
     before = os.stat("files/a.pbm")
     os.link("files/a.pbm", "files/b.pbm")
     os.mkfifo("files/p001-r1-1.pbm")
+    Path("sample.pbm").write_bytes(labeled(1, 1))
     os.symlink("../sample.pbm", "files/outside.pbm")
     os.symlink("files", "link")
     report = "a.pbm -> p001.pbm\nb.pbm -> p001-r1-2.pbm\npage 1: revision 1\n"
@@ -85,16 +64,15 @@ def check_ring_with_three_runs():
     pages = {f"p{page:03}.pbm": labeled(page, 1) for page in range(1, 61)}
     names = list(pages)
     fill("ring", {names[i - 1]: pages[name] for i, name in enumerate(names)})
-    results = [finish(process) for process in [start("restore", "ring") for _ in range(3)]]
+    results = [finish(process, timeout=120) for process in [start("restore", "ring") for _ in range(3)]]
     assert sorted((code, output.count(" -> ")) for code, output, _ in results) == [(0, 0), (0, 0), (0, 60)]
     assert contents_of("ring") == pages
 
 
 def check_shelving_batches():
     # Page 2's copies differ, so they stay in the folder.
-    old, new, other = labeled(1, 1), labeled(1, 2), labeled(2, 1)
-    labeled(2, 2)
-    redrawn = labeled(2, 1)
+    old, new = labeled(1, 1), labeled(1, 2)
+    other, redrawn = differing_copies(2, 1)
     longest = "x" * 251 + ".pbm"
     fill("a chapter", {"a.pbm": old, "b.pbm": new, "c.pbm": other, longest: redrawn})
     report = (
@@ -108,7 +86,7 @@ def check_shelving_batches():
 
     for i in range(200):
         Path("a chapter", f"batch {i:03}.pbm").write_bytes(old + b"%d" % i)
-    results = [finish(process) for process in [start("restore", "a chapter", "--shelve") for _ in range(3)]]
+    results = [finish(process, timeout=120) for process in [start("restore", "a chapter", "--shelve") for _ in range(3)]]
     assert sorted((code, output.count(" -> ")) for code, output, _ in results) == [(1, 0), (1, 0), (1, 200)]
     assert sorted(os.listdir("a chapter")) == ["p001.pbm", "p002-r1-1.pbm", "p002-r1-2.pbm", "spares"]
     assert [Path("a chapter", f"p002-r1-{count}.pbm").read_bytes() for count in [1, 2]] == [other, redrawn]
@@ -160,7 +138,7 @@ def writes_after(change, path, revisions):
         for process in writes:
             wait_until_open(process, path)
         change()
-    return [finish(process) for process in writes]
+    return [finish(process, timeout=120) for process in writes]
 
 
 def check_waiting_writes():
@@ -182,12 +160,12 @@ def check_waiting_writes():
     assert run("read", "swap/p002.pbm")[1] in [f"swap/p002.pbm: page 2, revision {n}\n" for n in range(2, 32)]
 
 
-sample = draw_page.draw(800, 800)
-sample.save("sample.pbm", (tone | lines for tone, lines in zip(sample.tone, sample.lines)))
-check_odd_names()
-check_odd_files()
-check_ring_with_three_runs()
-check_shelving_batches()
-check_odd_shelves()
-check_waiting_for_a_write()
-check_waiting_writes()
+run_checks(
+    check_odd_names,
+    check_odd_files,
+    check_ring_with_three_runs,
+    check_shelving_batches,
+    check_odd_shelves,
+    check_waiting_for_a_write,
+    check_waiting_writes,
+)

@@ -1,4 +1,4 @@
-#!/usr/bin/env python3
+#!/usr/bin/env -S python3 -B
 """Checks that a taller page takes no more memory, by running each command on two heights.
 
 The taller page has 896 more strips, and its file is 112 MB larger. A command that kept as little as
@@ -6,19 +6,16 @@ The taller page has 896 more strips, and its file is 112 MB larger. A command th
 """
 import os
 import shutil
-import subprocess
 import sys
 
-sys.dont_write_bytecode = True
-sys.path.insert(0, os.path.join(os.path.dirname(os.path.abspath(__file__)), "..", "demo"))
-import draw_page
+from helpers import draw_page, start
 
 NOISE = 16 << 20
 RSS_UNIT = 1 if sys.platform == "darwin" else 1024
 
 
 def peak_memory(expected_output, *arguments):
-    with subprocess.Popen([os.environ["PROGRAM"], *arguments], stdout=subprocess.PIPE, text=True) as run:
+    with start(*arguments, stderr=None) as run:
         output = run.stdout.read()
         _, status, usage = os.wait4(run.pid, 0)
     assert status == 0 and output.startswith(expected_output), (arguments, status, output)
