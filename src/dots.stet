@@ -96,6 +96,10 @@ pub simd fn line_art(ink: Bitmap, visit: fn(Dot)) -> Bitmap {
   art
 }
 
+// A flood's word starts this far to the left of the byte that has its first pixel. It then has room
+// on either side of that pixel for the widest dot and the paper beyond it, and still starts a byte.
+const flood_margin = max_dot_side + 8
+
 // Erases the shape at this pixel if it's a dot. The flood fill goes a row at a time, and gives up
 // as soon as the shape is too large, or turns out to start in a higher row, where it was tried
 // already.
@@ -103,7 +107,7 @@ inline fn erase_dot(edit art: Bitmap, x: Int, top: Int, page: ProofOnly<Bitmap>)
   proved require lacks_only_dots(art, page), 0 <= x < art.width, 0 <= top < art.height
   claim lacks_only_dots(art, page)
 
-  left = (x & ~7) - 24
+  left = (x & ~7) - flood_margin
 
   // shape[1] is the top row, so that every row has one above it and one below.
   var shape = [u64(0); max_dot_side + 3], outline = u64(0), height = 0, row = 1

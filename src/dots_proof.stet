@@ -31,7 +31,7 @@ spec fn is_central(seed: u64) -> Bool {
 }
 
 proof fn seed_is_central(x: Int, seed: u64) {
-  require 0 <= x < 1 << 56, seed == u64(1) << (63 - (x - ((x & ~7) - 24)))
+  require 0 <= x < 1 << 56, seed == u64(1) << (63 - (x - ((x & ~7) - flood_margin)))
   claim is_central(seed)
 }
 

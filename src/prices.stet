@@ -214,13 +214,19 @@ inline fn Cells.smoothness(self, column: Int, row: Int) -> Smoothness? {
   (max_smoothness * mean_squared).ceil_div(mean_squared + 8 * variance)
 }
 
-// A cell's pixels are the middle 16 bits of rows 1 to 16. Its corner is its place on the page.
+// A cell's row is held in 32 bits, with the leftmost pixel highest. A byte of the page on each side
+// gives the pixels at its ends their neighbors, so its own are bits 23 down to 8.
+const row_margin = 8
+const leftmost_bit = row_margin + cell_side - 1
+const cell_bits: u32 = ((1 << cell_side) - 1) << row_margin
+
+// A cell's own rows are 1 to 16. Its corner is its place on the page.
 pub type CellInk { rows: [u32; cell_side + 2], left: Size, top: Size, smoothness: Smoothness }
 
 pub inline fn Strip.ink_of(self, cell: Shading) -> CellInk {
   var rows = [u32(0); cell_side + 2]
   for i in 0..cell_side + 2 {
-    rows[i] = u32(@ink.word(cell.left - 8, cell.top + i - 1) >> 32)
+    rows[i] = u32(@ink.word(cell.left - row_margin, cell.top + i - 1) >> 32)
   }
 
   CellInk { rows, left: cell.left, top: @ink_top + cell.top, smoothness: cell.smoothness }
@@ -236,7 +242,7 @@ pub type RowFlips {
   y: Size,
   smoothness: Smoothness,
 }
-  claim @unseen & ~0x00ff_ff00 == 0
+  claim @unseen & ~cell_bits == 0
 
 pub inline fn CellInk.flips_in_row(self, i: Size) -> RowFlips {
   (above, row, below) = (@rows[i], @rows[i + 1], @rows[i + 2])
@@ -245,14 +251,15 @@ pub inline fn CellInk.flips_in_row(self, i: Size) -> RowFlips {
     above,
     row,
     below,
-    unseen: edges & 0x00ff_ff00,
+    unseen: edges & cell_bits,
     left: @left,
     y: @top + i,
     smoothness: @smoothness,
   }
 }
 
-// Whether the flip is still to come.
+// Whether the flip is still to come. This has its own numbers for the cell's bits, so that a slip
+// in the code's can't change it.
 pub spec fn RowFlips.has(self, flip: Flip) -> Bool {
   bit = @left + 23 - flip.x
   flip.y == @y
@@ -275,7 +282,7 @@ pub RowFlips is Iterator {
       bit = @unseen.trailing_zeros()
       @unseen &= @unseen - 1
       price = outline_prices[square_at(@above, @row, @below, bit)] * u8(@smoothness)
-      if price > 0 { return Flip { x: @left + 23 - bit, y: @y, price } }
+      if price > 0 { return Flip { x: @left + leftmost_bit - bit, y: @y, price } }
     }
 
     none

@@ -107,8 +107,9 @@ proof fn unmarked_cells_are_clear(cells: Cells, ink: Bitmap, left: Size, top: Si
 }
 
 proof fn lowest_bit_goes(bits: u32) {
-  require bits != 0, bits & ~0x00ff_ff00 == 0
-  claim 8 <= bits.trailing_zeros() < 24 and (bits & (bits - 1)) & ~0x00ff_ff00 == 0 by bits
+  require bits != 0, bits & ~cell_bits == 0
+  claim row_margin <= bits.trailing_zeros() <= leftmost_bit
+    and (bits & (bits - 1)) & ~cell_bits == 0 by bits
   claim every bit in 0..32 {
     has_bit(bits, bit) == (bit == bits.trailing_zeros() or has_bit(bits & (bits - 1), bit))
   } by bits

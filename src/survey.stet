@@ -18,11 +18,19 @@ pub spec fn checks_of(flips: [Flip]) -> u64 {
 
 pub spec fn cost_of(flips: [Flip]) -> Int { flips.sum(flip => Int(flip.price)) }
 
-// The best flip of each group, and its rank, which is its price and then a number drawn by lot.
+// A flip's rank has its price in the top byte, and a number drawn by lot in the bits below that. So
+// one comparison finds the cheaper flip, and settles a tie.
+const lot_bits = 24
+
+// This is dearer than any price, so a group that has no flip takes the first that's offered.
+const no_rank = u32.max_value()
+
+// The best flip of each group, and its rank.
 pub type Survey { cheapest: List<Flip?>, ranks: List<u32> }
   where cheapest.size == group_count and ranks.size == group_count
   claim every group in 0..group_count {
-    @ranks[group] >> 24 == if @cheapest[group] is some(flip) { flip.price } else { 255 }
+    @ranks[group] >> lot_bits
+      == if @cheapest[group] is some(flip) { flip.price } else { no_rank >> lot_bits }
   }
   claim every group in 0..group_count {
     if @cheapest[group] is some(flip) { group_of(flip) == group }
@@ -38,10 +46,7 @@ pub spec fn Survey.covers(self, flip: Flip) -> Bool {
 pub fn Survey.new() -> Survey {
   claim every flip: Flip { not result.covers(flip) }
 
-  Survey {
-    cheapest: List.filled(group_count, none),
-    ranks: List.filled(group_count, u32.max_value()),
-  }
+  Survey { cheapest: List.filled(group_count, none), ranks: List.filled(group_count, no_rank) }
 }
 
 pub simd fn Survey.of(strip: Strip) -> Survey {
@@ -107,11 +112,12 @@ inline fn Survey.offer(edit self, flip: Flip) {
       == if (old @cheapest)[own] is some(had) { min(had.price, flip.price) } else { flip.price }
 
   group = parity.group_at(flip.x, flip.y)
-  lowest_rank = u32(flip.price) << 24
+  lowest_rank = u32(flip.price) << lot_bits
   if lowest_rank > @ranks[group] { return }
 
   // Ties go by lot. If the first pixel won, the flips would crowd into the top of the shading.
-  rank = lowest_rank | u32(parity.scramble((u64(flip.y) <<% 32) ^ u64(flip.x)) >> 40)
+  lot = parity.scramble((u64(flip.y) <<% 32) ^ u64(flip.x)) >> (64 - lot_bits)
+  rank = lowest_rank | u32(lot)
   if rank < @ranks[group] {
     @ranks[group] = rank
     @cheapest[group] = flip
