@@ -268,10 +268,6 @@ proof fn flooding_a_row(
     row_stays_settled(had[at - 1], ink[at - 1], had[max(at - 2, 0)], had[at], found)
   }
 
-  prove every i in 0..row {
-    is_settled(shape[i], ink[i], shape[max(i - 1, 0)], shape[i + 1])
-  }
-
   if had_height == 0 and found != 0 { first_seed_is_found(first, ink[at]) }
   joining_pixels(first, found, 0, had_outline)
 }

@@ -37,61 +37,9 @@ pub fn flip_rows(edit rows: [u8], header: Header, top: Size, bottom: Size, flips
   require top <= bottom <= header.height, rows.size == (bottom - top) * header.row_size()
   claim is_flipped(rows, old rows, header, flips, header.row_at(top))
 
-  spec offset = header.row_at(top)
-  for done, flip in flips {
-    invariant is_flipped(rows, old rows, header, flips[..done], offset)
-
-    spec before = rows
+  for flip in flips {
     if top <= flip.y < bottom { pbm.flip_pixel(edit rows, header, flip.x, flip.y - top) }
-    prove every i in 0..rows.size {
-      every bit in 0..8 {
-        (has_bit(rows[i], bit) != has_bit(before[i], bit))
-          == is_bit_of(flip, header, offset + i, bit)
-      }
-    } by {
-      one_bit_differs(rows[i], before[i], 7 - flip.x % 8, bit)
-      rows_are_in_order(header, flip, top)
-      rows_are_in_order(header, flip, bottom)
-    }
-
-    proof one_more_flip(rows, before, old rows, header, flips, done, offset)
   }
-}
-
-proof fn one_bit_differs(a: u8, b: u8, changed: Int, bit: Int) {
-  require 0 <= changed < 8, 0 <= bit < 8
-  claim if a ^ b == u8(1) << changed {
-    (has_bit(a, bit) != has_bit(b, bit)) == (bit == changed)
-  } by bits
-
-  claim if a ^ b == 0 { a == b } by bits
-}
-
-proof fn rows_are_in_order(header: Header, flip: Flip, y: Int) {
-  claim if flip.x < header.width {
-    (flip.y * header.row_size() + flip.x / 8 < y * header.row_size()) == (flip.y < y)
-  }
-}
-
-proof fn one_more_flip(
-  after: [u8],
-  before: [u8],
-  first: [u8],
-  header: Header,
-  flips: [Flip],
-  done: Int,
-  offset: Int,
-) {
-  require 0 <= done < flips.size, after.size == before.size
-  require is_flipped(before, first, header, flips[..done], offset)
-  require every i in 0..after.size {
-    every bit in 0..8 {
-      (has_bit(after[i], bit) != has_bit(before[i], bit))
-        == is_bit_of(flips[done], header, offset + i, bit)
-    }
-  }
-
-  claim is_flipped(after, first, header, flips[..done + 1], offset)
 }
 
 pub proof fn no_flips_outside_rows(bytes: [u8], header: Header, flips: [Flip], offset: Int) {

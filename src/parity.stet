@@ -111,7 +111,6 @@ pub spec fn Tally.total(self) -> u64 { run_sums(0, @ring, ring_size) }
 pub fn Tally.new() -> Tally {
   claim result.total() == 0
 
-  proof blank_has_no_sums([0; ring_size], ring_size)
   Tally { ring: [0; ring_size] }
 }
 

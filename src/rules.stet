@@ -163,6 +163,7 @@ pub proof fn priced_pixels_are_clear(flip: Flip, page: Picture) {
   prove every strip: Strip {
     if is_strip_of(strip, page) and strip.allows(flip) { is_clear_of_line_art(flip, page) }
   } by {
+    // The ink near the flip is all dots in its strip. The rest shows that it is in the page too.
     prices.prices_avoid_line_art(strip, flip)
     prove every x in flip.x - 16..=flip.x + 16 {
       every y in flip.y - 16..=flip.y + 16 { not is_line_art(page, x, y) }

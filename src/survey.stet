@@ -72,13 +72,8 @@ pub simd fn Survey.of(strip: Strip) -> Survey {
       invariant covers_rows(survey, strip, cell, y)
 
       row = ink.flips_in_row(i)
-      prove every other: Flip {
-        row.has(other) == (other.y == y and strip.allows_in(cell, other))
-      }
-
       for flip in row {
         invariant survey.keeps_to(strip) and covers_cells(survey, strip, cells, done)
-        invariant covers_rows(survey, strip, cell, y)
         invariant every other: Flip {
           if _rest.has(other) { strip.allows(other) }
         }

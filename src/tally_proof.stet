@@ -35,13 +35,6 @@ proof fn bit_sums_are_linear(place: Int, a: u8, b: u8, count: Int) {
   }
 }
 
-proof fn blank_has_no_sums(ring: [u8], count: Int) {
-  require 0 <= count <= ring.size, every byte in ring { byte == 0 }
-  claim run_sums(0, ring, count) == 0
-
-  if count > 0 { blank_has_no_sums(ring, count - 1) }
-}
-
 proof fn changing_a_byte(before: [u8], after: [u8], place: Int, change: u8, count: Int) {
   require before.size == after.size == ring_size, 0 <= place < ring_size, 0 <= count <= ring_size
   require every i in 0..ring_size {

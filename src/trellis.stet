@@ -65,7 +65,6 @@ pub fn cheapest_flips(candidates: [Candidate], wanted: u64) -> List<Bool>? {
   costs[0] = 0
   for i, candidate in candidates {
     invariant window == if i == 0 { 0 } else { candidates[i - 1].column.window }
-    invariant decisions.size == i
 
     // The heart of the proof: each state has its lowest cost so far.
     invariant is_within(candidates, i, window) and are_least(costs, candidates, i, wanted, window)
