@@ -121,7 +121,7 @@ spec fn is_judged_fairly(page: Page, files: [Labeled], blocked: Set<Location>) -
     if file.label.page == page.label.page { file.label.revision <= page.label.revision }
   })
     and if page.outcome is :final(name) {
-      not blocked.has(in_folder(final_name(page.label.page)))
+      not blocked.has(Location { place: :folder, name: final_name(page.label.page) })
         and (any file in files { file.name == name and file.label == page.label })
         and every rival in files {
           if rival.label == page.label {
