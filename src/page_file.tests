@@ -1,5 +1,5 @@
 import system { FakeDisk }
-import ./drawing { Drawing, grain, is_tone }
+import ./drawing { Drawing, is_tone }
 
 with Fs, Disk, FileInfo, FileControl = FakeDisk.new()
 
